@@ -1,0 +1,20 @@
+# Notes
+
+## Open questions
+SPEC.md is silent on these, so each has a working answer that the owner may want to change.
+
+- **Do people cancel independently?** Yes, apart from rides. A storm that keeps everyone at home
+  isn't modeled, so the true chance may be lower than the one that's printed.
+- **What does a passenger's chance mean?** It's the chance that they come if their ride does.
+- **Which skill is responsible when people have several?** Each skill for which one more person
+  would have filled one more place. If the only driver is also the only first aider, both are short.
+- **Who can be a reserve?** Only people whom the roster lists as reserves, and one is invited. A
+  reserve may cancel like anyone else.
+
+## Rules that must always hold
+1. One person never fills two roles at once.
+2. Passengers are absent whenever their ride is.
+3. The chance of opening is exact: it counts every turnout that can fill the roles, and no other.
+4. The covered and uncovered chances total one.
+5. The suggested reserve raises the exact chance at least as much as any other.
+6. A mistake in the roster is refused, and never quietly changes the answer.
