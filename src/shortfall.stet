@@ -1,0 +1,65 @@
+// What a turnout still lacks, with everything that can't matter any more left out.
+//
+// Once some roles can be filled by people who are no use anywhere else, neither those roles nor
+// those people can change what happens when more arrive. Dropping them makes many turnouts look the
+// same, so that they can be weighed together.
+import ./rota { Skills, fullest_rota, head_count, short_roles }
+
+pub type Shortfall {
+  // How many people each role takes, or 0 once the role is settled.
+  pub readonly needs: List<Int>,
+  // The skills of those who can help with the other roles, sorted so that equal crews are equal.
+  pub readonly helpers: List<Skills>,
+}
+
+// The shortfall before anyone has arrived.
+pub fn Shortfall.new(needs: [Int]) -> Shortfall { Shortfall { needs, helpers: [] } }
+
+// The shortfall after one more person has arrived.
+pub fn Shortfall.joined_by(self, skills: Skills) -> Shortfall {
+  var crew = copy @helpers
+  crew.push(skills)
+  rota = fullest_rota(@needs, crew)
+  is_short = short_roles(@needs, crew, rota)
+  if not settles(@needs, crew, rota, is_short) { panic("the rota doesn't fill the settled roles") }
+
+  var helpers = useful_skills(crew, is_short)
+  helpers.sort()
+  needs = List.filled_by(@needs.size, role => if is_short[role] { @needs[role] } else { 0 })
+  Shortfall { needs, helpers }
+}
+
+// Whether one more person with this skill would fill one more place.
+pub fn Shortfall.is_short_of(self, role: Int) -> Bool { @needs[role] > 0 }
+
+// Whether every place can be filled.
+pub fn Shortfall.is_covered(self) -> Bool {
+  if @needs.all(need => need <= 0) { return true }
+  if i128(@helpers.size) >= @needs.sum(need => i128(need)) { panic("a filled role wasn't settled") }
+  false
+}
+
+// Checks that the rota fills each role that isn't short, with people who have its skill and who
+// couldn't help with a role that is.
+fn settles(needs: [Int], crew: [Skills], rota: [Int?], is_short: [Bool]) -> Bool {
+  rota.size == crew.size
+    and is_short.size == needs.size
+    and (every role, need in needs { is_short[role] or head_count(rota, role) >= need })
+    and every person, skills in crew { is_well_placed(skills, rota[person], is_short) }
+}
+
+fn is_well_placed(skills: Skills, taken: Int?, is_short: [Bool]) -> Bool {
+  role = taken else return true
+  is_short[role] or (skills.has(role) and not skills.any(skill => is_short[skill]))
+}
+
+// Keeps each person's skills for the roles that are short, and leaves out anyone who has none.
+fn useful_skills(crew: [Skills], is_short: [Bool]) -> List<Skills> {
+  var helpers = List<Skills>()
+  for skills in crew {
+    useful = skills.filter(skill => is_short[skill])
+    if not useful.is_empty() { helpers.push(useful) }
+  }
+
+  helpers
+}
