@@ -35,3 +35,42 @@ pub fn is_short(needs: [Int], crew: [List<Int>], role: Int) -> Bool {
   larger.push([role])
   fewest_gaps(needs, larger) < fewest_gaps(needs, crew)
 }
+
+pub type Quarters = Int where 0 <= it <= 4
+
+// Someone for a test to generate. `ride` picks one of the people before them.
+pub data Member { abilities: Abilities, quarters: Quarters, ride: u8?, is_reserve: Bool }
+
+pub fn ride_of(members: [Member], at: Int) -> Int? {
+  if at == 0 { none } else { members[at].ride.map(pick => Int(pick) % at) }
+}
+
+// Each chance is out of `total`, which is 4 to the power of the number of members.
+pub data Odds { total: Int = 0, covered: Int = 0, short: [Int; 4] = [0; 4] }
+
+// Goes through every set of people who are willing to come.
+pub fn odds(needs: [Int], members: [Member], invited: Int?) -> Odds {
+  var sums = Odds {}
+  for willing in 0..(1 << members.size) {
+    var weight = 1, crew = List<List<Int>>()
+    for at, member in members {
+      weight *= if ((willing >> at) & 1) == 1 { member.quarters } else { 4 - member.quarters }
+      if arrives(members, invited, willing, at) { crew.push(skills_of(member.abilities)) }
+    }
+
+    if weight == 0 { continue }
+    sums.total += weight
+    if fewest_gaps(needs, crew) == 0 { sums.covered += weight }
+    for role in 0..needs.size {
+      if is_short(needs, crew, role) { sums.short[role] += weight }
+    }
+  }
+
+  sums
+}
+
+fn arrives(members: [Member], invited: Int?, willing: Int, at: Int) -> Bool {
+  if ((willing >> at) & 1) == 0 or (members[at].is_reserve and invited != at) { return false }
+  ride = ride_of(members, at) else return true
+  arrives(members, invited, willing, ride)
+}

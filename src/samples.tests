@@ -1,0 +1,21 @@
+// Builds the program's own values for tests.
+import ./model
+import ./team { Attendance, Person, Role, Team }
+
+pub fn volunteer(comes: Int, out_of: Int, skills: List<Int>, ride: Int? = none) -> Person {
+  attendance = Attendance { comes, out_of }
+  Person { name: "someone", line: 1, is_reserve: false, attendance, skills, ride }
+}
+
+pub fn team_of(needs: [Int], people: List<Person>) -> Team {
+  Team { roles: needs.map(need => Role { name: "a role", need }), people }
+}
+
+pub fn team_of_members(needs: [Int], members: [model.Member]) -> Team {
+  team_of(needs, List.filled_by(members.size, at => {
+    member = members[at]
+    skills = model.skills_of(member.abilities)
+    person = volunteer(member.quarters, 4, skills, model.ride_of(members, at))
+    Person { ..person, line: at + 1, is_reserve: member.is_reserve }
+  }))
+}

@@ -1,0 +1,24 @@
+// The roles of a shift, and the people who might fill them.
+import ./rota { Skills }
+
+pub data Role { name: Text, need: Int } where need >= 0
+
+// The chance that someone comes, as long as their ride does.
+pub data Attendance { comes: Int, out_of: Int } where 0 <= comes <= out_of and out_of > 0
+
+pub data Person {
+  name: Text,
+  line: Int,  // where the roster lists them
+  is_reserve: Bool,
+  attendance: Attendance,
+  skills: Skills,
+  ride: Int?,  // the position in the team of the person who brings them
+}
+
+// Each ride comes before their passengers, so nobody's journey depends on themselves.
+pub data Team { roles: List<Role>, people: List<Person> }
+  where every at, person in people {
+    if person.ride is some(ride) { 0 <= ride < at }
+  }
+
+pub fn Team.needs(self) -> List<Int> { @roles.map(role => role.need) }
