@@ -1,0 +1,68 @@
+fn refusal(roster: Str) -> Text {
+  _ = parse(roster) catch e { return e.message() }
+  "accepted"
+}
+
+test "lines come in any order, and names ignore case" {
+  team = parse("""
+    volunteer Bo: 1/2, COOK, driver, cook, rides with zoë
+    role driver: 1
+    volunteer Cy: 1/2
+    reserve ZOË: 1/2, driver
+    role cook: 3
+    """)
+  expect team.roles == [Role { name: "driver", need: 1 }, Role { name: "cook", need: 3 }]
+  expect team.people.map(person => "{person.name} {person.line} {person.skills}")
+    == ["Cy 3 []", "ZOË 4 [0]", "Bo 1 [0, 1]"]
+  expect team.people[2].ride == 1
+}
+
+test "a file from Windows reads the same" {
+  expect parse("\u{feff}role cook: 1\r\nvolunteer Bo: 5%, cook\r\n")
+    == parse("role cook: 1\nvolunteer Bo: 5%, cook")
+}
+
+test "a mistake is refused, with its line" {
+  expect refusal("# nothing yet") == "the roster has no roles, such as 'role cook: 3'"
+  expect refusal("\n\ncook: 3") == "line 3: a line starts with role, volunteer, reserve or #"
+  expect refusal("role cook: 1\nrole Cook: 2") == "line 2: 'Cook' is listed twice"
+  expect refusal("role a: 1\nvolunteer Bo: 5%\nreserve bo: 5%") == "line 3: 'bo' is listed twice"
+  expect refusal("role cook: 1\nvolunteer Bo: 5%, cok")
+    == "line 2: no role is called 'cok' (if it isn't needed, add 'role cok: 0')"
+  expect refusal("role cook: 1\nvolunteer Bo: 5%, rides with Al")
+    == "line 2: no volunteer or reserve is called 'Al'"
+  expect refusal("role cook: 1\nvolunteer Bo: 5%, rides with Bo")
+    == "line 2: the rides that this person depends on go round in a circle"
+}
+
+type Seat = Int where 0 <= it < 5
+
+test "everyone keeps their own ride, unless the rides go round in a circle" (rides: [Seat?; 5]) {
+  var roster = "role cook: 1"
+  for at, ride in rides {
+    roster.add("\nvolunteer p{at}: 50%")
+    if ride is some(other) { roster.add(", rides with p{other}") }
+  }
+
+  // After five steps, anyone who is still following a ride is in a circle.
+  var following = rides.filter_map(ride => ride)
+  for _ in 0..5 { following = following.filter_map(at => rides[at]) }
+  if not following.is_empty() {
+    expect parse(roster) fails :at_line(_, :circular_rides)
+    return
+  }
+
+  people = parse(roster).people
+  expect people.size == 5
+  for at, ride in rides {
+    person = people.first_where(each => each.name == "p{at}") else panic("someone was lost")
+    expect person.ride.map(other => copy people[other].name) == ride.map(other => "p{other}")
+  }
+}
+
+test "a damaged roster is read or refused, and never crashes" (position: u16, new_byte: u8?) {
+  var input = copy "# a\nrole é: 1\nvolunteer B: 8.5%, é\nreserve C: 2/3, rides with B\n".bytes
+  index = Int(position) % input.size
+  if new_byte is some(byte) { input[index] = byte } else { input.truncate(index) }
+  _ = parse(input) catch e { expect not e.message().is_empty() }
+}
