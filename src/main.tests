@@ -1,0 +1,44 @@
+// These tests run the real main on a simulated machine.
+import server/scenarios { CommandResult, run_command }
+
+const shared_car = """
+  role driver: 1
+  role cook: 1
+  volunteer Ann: 90%, driver, cook
+  volunteer Bo: 80%, cook, rides with Ann
+  volunteer Cy: 50%, driver
+  """
+
+fn with_tool(scene: fn()) {
+  scenarios.run(main, autostart: false, files: [("shift.txt", shared_car)], scene)
+}
+
+// It opens if Ann comes with either of the others: 0.9 * (1 - 0.2 * 0.5).
+test "a roster is read from a file or from standard input" with scenarios {
+  stdout = """
+    Chance of opening      81.00%  exactly 81/100
+    Chance of not opening  19.00%  exactly 19/100
+
+    """
+  with_tool(() => {
+    expect run_command("shift.txt") == CommandResult { stdout }
+    expect run_command("-", input: shared_car) == CommandResult { stdout }
+  })
+}
+
+test "a mistake in the roster exits with 1, and prints no answer" with scenarios {
+  with_tool(() => {
+    stderr = "covered: line 2: no volunteer or reserve is called 'Al'\n"
+    expect run_command("-", input: "role cook: 1\nvolunteer Bo: 5%, rides with Al")
+      == CommandResult { exit_code: 1, stderr }
+  })
+}
+
+test "a missing file or a wrong command line exits with 2" with scenarios {
+  with_tool(() => {
+    expect run_command("x")
+      == CommandResult { exit_code: 2, stderr: "covered: \"x\": no such file or folder\n" }
+    expect run_command("").exit_code == 2
+    expect run_command("--help").stdout.contains("volunteer Bo: 2/3, cook, rides with Ann")
+  })
+}
