@@ -13,11 +13,16 @@ fn with_tool(scene: fn()) {
   scenarios.run(main, autostart: false, files: [("shift.txt", shared_car)], scene)
 }
 
-// It opens if Ann comes with either of the others: 0.9 * (1 - 0.2 * 0.5).
+// It opens if Ann comes with either of the others: 0.9 * (1 - 0.2 * 0.5). Without Ann there's
+// no cook (10%), and half of those times no driver. When she's alone (9%), both are short.
 test "a roster is read from a file or from standard input" with scenarios {
   stdout = """
     Chance of opening      81.00%  exactly 81/100
     Chance of not opening  19.00%  exactly 19/100
+
+    Skill in short supply  Chance  Share of closures
+    cook                   19.00%            100.00%
+    driver                 14.00%             73.68%
 
     """
   with_tool(() => {
