@@ -7,6 +7,8 @@ const shared_car = """
   volunteer Ann: 90%, driver, cook
   volunteer Bo: 80%, cook, rides with Ann
   volunteer Cy: 50%, driver
+  reserve Di: 100%, driver, rides with Ann
+  reserve Ed: 80%, cook
   """
 
 fn with_tool(scene: fn()) {
@@ -15,6 +17,7 @@ fn with_tool(scene: fn()) {
 
 // It opens if Ann comes with either of the others: 0.9 * (1 - 0.2 * 0.5). Without Ann there's
 // no cook (10%), and half of those times no driver. When she's alone (9%), both are short.
+// Di helps whenever Ann is alone, and Ed then and when Cy is alone: 0.8 * (9% + 5%).
 test "a roster is read from a file or from standard input" with scenarios {
   stdout = """
     Chance of opening      81.00%  exactly 81/100
@@ -23,6 +26,12 @@ test "a roster is read from a file or from standard input" with scenarios {
     Skill in short supply  Chance  Share of closures
     cook                   19.00%            100.00%
     driver                 14.00%             73.68%
+
+    Best reserve to invite: Ed
+
+    If you invite    Gain  Chance of opening
+    Ed             11.20%             92.20%  exactly 461/500
+    Di              9.00%             90.00%  exactly 9/10
 
     """
   with_tool(() => {

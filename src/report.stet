@@ -1,12 +1,15 @@
 // Writes what the command prints.
+import printf { replace_control_chars }
 import unicode { format_table }
 import ./chance { fraction, percentage }
 import ./forecast { Forecast }
+import ./reserves { Advice, ranks_above }
 import ./team { Team }
 
 pub fn write(team: Team) -> Text {
-  forecast = Forecast.of(team, none)
-  [chances(forecast), shortages(team, forecast)].join("\n")
+  advice = Advice.of(team)
+  forecast = advice.without_reserve
+  [chances(forecast), shortages(team, forecast), suggestion(team, advice)].join("\n")
 }
 
 fn chances(forecast: Forecast) -> Text {
@@ -34,4 +37,27 @@ fn shortages(team: Team, forecast: Forecast) -> Text {
   }
 
   format_table(rows, [:left, :right, :right])
+}
+
+// Names the best reserve, and then ranks them all.
+fn suggestion(team: Team, advice: Advice) -> Text {
+  if advice.invitations.is_empty() { return "The roster lists no reserves.\n" }
+  best = advice.best else return "No single reserve would raise the chance of opening.\n"
+
+  var ranked = copy advice.invitations
+  ranked.sort_with((a, b) => ranks_above(team, a, b))
+
+  Forecast { total, covered: before, .. } = advice.without_reserve
+  var rows: List<List<Text>> = [["If you invite", "Gain", "Chance of opening"]]
+  for invitation in ranked {
+    rows.push([
+      team.people[invitation.reserve].name,
+      percentage(invitation.covered.sub(before), total),
+      percentage(invitation.covered, total),
+      "exactly {fraction(invitation.covered, total)}",
+    ])
+  }
+
+  name = replace_control_chars(team.people[best.reserve].name)
+  "Best reserve to invite: {name}\n\n{format_table(rows, [:left, :right, :right])}"
 }

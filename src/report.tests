@@ -15,3 +15,13 @@ test "a skill that's never short is left out, and ties stay in the roster's orde
 
       """)
 }
+
+test "it says why no reserve is suggested" {
+  expect report_on("role cook: 2").ends_with("\n\nThe roster lists no reserves.\n")
+  expect report_on("role cook: 2\nreserve Ann: 90%, cook")
+    .ends_with("\n\nNo single reserve would raise the chance of opening.\n")
+}
+
+test "a name can't send commands to the terminal" {
+  expect not report_on("role \u{1b}c: 1\nreserve \u{1b}[2J: 90%, \u{1b}c").contains("\u{1b}")
+}
