@@ -2,12 +2,26 @@
 //
 // Roles are numbered from 0. `needs` says how many people each role takes, and `crew` lists the
 // skills of each person who is there.
+part proofs/rota
 
 // The roles that one person can do.
 pub type Skills = List<Int>
 
 // The role that each person in a crew takes, if any. It has no room for a second role.
 pub type Rota = List<Int?>
+
+// What it means for a crew to fill every role: each person takes one place that they have the skill
+// for, or none, and no place is left.
+pub spec fn can_fill(needs: [Int], crew: [Skills]) -> Bool {
+  skills = crew.last() else return every need in needs { need <= 0 }
+  others = crew[..crew.size - 1]
+  can_fill(needs, others) or any role in skills { can_fill(one_less(needs, role), others) }
+}
+
+// The needs that are left after one person takes this role.
+pub spec fn one_less(needs: [Int], role: Int) -> [Int] {
+  if 0 <= role < needs.size { needs.with_item_at(role, needs[role] - 1) } else { needs }
+}
 
 // Returns a rota that fills as many places as any rota could.
 pub fn fullest_rota(needs: [Int], crew: [Skills]) -> Rota {
