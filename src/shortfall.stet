@@ -3,7 +3,10 @@
 // Once some roles can be filled by people who are no use anywhere else, neither those roles nor
 // those people can change what happens when more arrive. Dropping them makes many turnouts look the
 // same, so that they can be weighed together.
-import ./rota { Skills, fullest_rota, head_count, short_roles }
+import ./rota { Skills, can_fill, fullest_rota, head_count, one_less, short_roles }
+import ./rota { fills_nothing, order_is_ignored, takes_a_person_for_each_place }
+
+part proofs/shortfall
 
 pub type Shortfall {
   // How many people each role takes, or 0 once the role is settled.
@@ -12,11 +15,24 @@ pub type Shortfall {
   pub readonly helpers: List<Skills>,
 }
 
+// Any number of people who might still arrive.
+pub spec data Latecomers { crew: List<Skills> }
+
+// Whoever else arrives, one crew can fill its needs just when the other can.
+pub spec fn are_alike(needs: [Int], crew: [Skills], other_needs: [Int], others: [Skills]) -> Bool {
+  every late: Latecomers {
+    can_fill(needs, crew + late.crew) == can_fill(other_needs, others + late.crew)
+  }
+}
+
 // The shortfall before anyone has arrived.
 pub fn Shortfall.new(needs: [Int]) -> Shortfall { Shortfall { needs, helpers: [] } }
 
 // The shortfall after one more person has arrived.
 pub fn Shortfall.joined_by(self, skills: Skills) -> Shortfall {
+  // Nothing that's left out could ever change whether the shift is covered.
+  claim are_alike(result.needs, result.helpers, @needs, @helpers + [skills])
+
   var crew = copy @helpers
   crew.push(skills)
   rota = fullest_rota(@needs, crew)
@@ -26,6 +42,7 @@ pub fn Shortfall.joined_by(self, skills: Skills) -> Shortfall {
   var helpers = useful_skills(crew, is_short)
   helpers.sort()
   needs = List.filled_by(@needs.size, role => if is_short[role] { @needs[role] } else { 0 })
+  proof settling_is_safe(@needs, crew, rota, is_short, needs, helpers)
   Shortfall { needs, helpers }
 }
 
@@ -34,6 +51,16 @@ pub fn Shortfall.is_short_of(self, role: Int) -> Bool { @needs[role] > 0 }
 
 // Whether every place can be filled.
 pub fn Shortfall.is_covered(self) -> Bool {
+  claim result == can_fill(@needs, @helpers)
+
+  prove if @needs.all(need => need <= 0) { can_fill(@needs, @helpers) } by {
+    fills_nothing(@needs, @helpers)
+  }
+
+  prove if can_fill(@needs, @helpers) { @needs.sum() <= @helpers.size } by {
+    takes_a_person_for_each_place(@needs, @helpers)
+  }
+
   if @needs.all(need => need <= 0) { return true }
   if i128(@helpers.size) >= @needs.sum(need => i128(need)) { panic("a filled role wasn't settled") }
   false
@@ -42,6 +69,14 @@ pub fn Shortfall.is_covered(self) -> Bool {
 // Checks that the rota fills each role that isn't short, with people who have its skill and who
 // couldn't help with a role that is.
 fn settles(needs: [Int], crew: [Skills], rota: [Int?], is_short: [Bool]) -> Bool {
+  claim if result {
+    is_short.size == needs.size and are_well_placed(crew, rota, is_short)
+  }
+
+  claim if result {
+    every role, need in needs { is_short[role] or rota.count(taken => taken == role) >= need }
+  }
+
   rota.size == crew.size
     and is_short.size == needs.size
     and (every role, need in needs { is_short[role] or head_count(rota, role) >= need })
@@ -49,15 +84,22 @@ fn settles(needs: [Int], crew: [Skills], rota: [Int?], is_short: [Bool]) -> Bool
 }
 
 fn is_well_placed(skills: Skills, taken: Int?, is_short: [Bool]) -> Bool {
+  claim if result { is_good_place(skills, taken, is_short) }
+
   role = taken else return true
   is_short[role] or (skills.has(role) and not skills.any(skill => is_short[skill]))
 }
 
 // Keeps each person's skills for the roles that are short, and leaves out anyone who has none.
 fn useful_skills(crew: [Skills], is_short: [Bool]) -> List<Skills> {
+  claim result == useful_crew(crew, is_short)
+
   var helpers = List<Skills>()
-  for skills in crew {
+  for at, skills in crew {
+    invariant helpers == useful_crew(crew[..at], is_short)
+
     useful = skills.filter(skill => is_short[skill])
+    prove useful == useful_part(skills, is_short)
     if not useful.is_empty() { helpers.push(useful) }
   }
 

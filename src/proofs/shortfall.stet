@@ -1,0 +1,167 @@
+// Why settled roles, and the people who are no use anywhere else, can be dropped.
+part of shortfall
+
+spec fn is_open(is_short: [Bool], role: Int) -> Bool {
+  0 <= role < is_short.size and is_short[role]
+}
+
+spec fn useful_part(skills: [Int], is_short: [Bool]) -> List<Int> {
+  skills.filter(skill => is_open(is_short, skill))
+}
+
+spec fn useful_crew(crew: [Skills], is_short: [Bool]) -> List<Skills> {
+  skills = crew.last() else return []
+  others = useful_crew(crew[..crew.size - 1], is_short)
+  useful = useful_part(skills, is_short)
+  if useful.is_empty() { others } else { others + [useful] }
+}
+
+spec fn is_good_place(skills: [Int], taken: Int?, is_short: [Bool]) -> Bool {
+  role = taken else return true
+  is_open(is_short, role)
+    or (skills.has(role) and every skill in skills { not is_open(is_short, skill) })
+}
+
+spec fn are_well_placed(crew: [Skills], rota: [Int?], is_short: [Bool]) -> Bool {
+  rota.size == crew.size and every at, skills in crew { is_good_place(skills, rota[at], is_short) }
+}
+
+// `less` has the same needs in the short roles, and none in the others.
+spec fn is_narrowed(needs: [Int], less: [Int], is_short: [Bool]) -> Bool {
+  needs.size == is_short.size and less.size == is_short.size and every role in 0..is_short.size {
+    if is_short[role] { less[role] == needs[role] } else { less[role] <= 0 }
+  }
+}
+
+spec fn fills_the_settled(needs: [Int], rota: [Int?], is_short: [Bool]) -> Bool {
+  every role, need in needs {
+    is_open(is_short, role) or rota.count(taken => taken == role) >= need
+  }
+}
+
+proof fn settling_is_safe(
+  needs: [Int],
+  crew: [Skills],
+  rota: [Int?],
+  is_short: [Bool],
+  less: [Int],
+  helpers: [Skills],
+) {
+  require is_narrowed(needs, less, is_short), fills_the_settled(needs, rota, is_short)
+  require are_well_placed(crew, rota, is_short),
+    is_permutation(helpers, useful_crew(crew, is_short))
+  claim are_alike(less, helpers, needs, crew)
+
+  useful = useful_crew(crew, is_short)
+  prove every late: Latecomers {
+    can_fill(less, helpers + late.crew) == can_fill(needs, crew + late.crew)
+  } by {
+    holds_for_latecomers(needs, crew, rota, is_short, less, late.crew)
+    if can_fill(less, helpers + late.crew) {
+      order_is_ignored(less, helpers + late.crew, useful + late.crew)
+    }
+
+    if can_fill(less, useful + late.crew) {
+      order_is_ignored(less, useful + late.crew, helpers + late.crew)
+    }
+  }
+}
+
+proof fn holds_for_latecomers(
+  needs: [Int],
+  crew: [Skills],
+  rota: [Int?],
+  is_short: [Bool],
+  less: [Int],
+  late: [Skills],
+) {
+  require is_narrowed(needs, less, is_short), fills_the_settled(needs, rota, is_short)
+  require are_well_placed(crew, rota, is_short)
+  claim can_fill(needs, crew + late) == can_fill(less, useful_crew(crew, is_short) + late)
+  decreases late.size
+
+  useful = useful_crew(crew, is_short)
+  if late.last() is some(skills) {
+    others = late[..late.size - 1]
+    prove (crew + late)[..crew.size + late.size - 1] == crew + others
+    prove (useful + late)[..useful.size + late.size - 1] == useful + others
+    holds_for_latecomers(needs, crew, rota, is_short, less, others)
+    prove every role in skills {
+      can_fill(one_less(needs, role), crew + others)
+        == can_fill(one_less(less, role), useful + others)
+    } by {
+      holds_for_latecomers(
+        one_less(needs, role),
+        crew,
+        rota,
+        is_short,
+        one_less(less, role),
+        others,
+      )
+    }
+  } else {
+    prove crew + late == crew and useful + late == useful
+    if can_fill(needs, crew) { loses_no_cover(needs, crew, is_short, less) }
+    if can_fill(less, useful) { invents_no_cover(needs, crew, rota, is_short, less) }
+  }
+}
+
+// Whoever had a short role is still there to take it.
+proof fn loses_no_cover(needs: [Int], crew: [Skills], is_short: [Bool], less: [Int]) {
+  require is_narrowed(needs, less, is_short), can_fill(needs, crew)
+  claim can_fill(less, useful_crew(crew, is_short))
+  decreases crew.size
+
+  if crew.last() is some(skills) {
+    others = crew[..crew.size - 1]
+    kept = useful_crew(others, is_short)
+    prove (kept + [useful_part(skills, is_short)])[..kept.size] == kept
+    if can_fill(needs, others) {
+      loses_no_cover(needs, others, is_short, less)
+    } else if skills.first_where(role => can_fill(one_less(needs, role), others)) is some(role) {
+      if is_open(is_short, role) {
+        loses_no_cover(one_less(needs, role), others, is_short, one_less(less, role))
+        prove useful_part(skills, is_short).has(role)
+      } else {
+        loses_no_cover(one_less(needs, role), others, is_short, less)
+      }
+    }
+  }
+}
+
+// The rota fills the settled roles with people who were dropped, so nobody is used twice.
+proof fn invents_no_cover(
+  needs: [Int],
+  crew: [Skills],
+  rota: [Int?],
+  is_short: [Bool],
+  less: [Int],
+) {
+  require is_narrowed(needs, less, is_short), fills_the_settled(needs, rota, is_short)
+  require are_well_placed(crew, rota, is_short), can_fill(less, useful_crew(crew, is_short))
+  claim can_fill(needs, crew)
+  decreases crew.size
+
+  if crew.last() is some(skills) {
+    last = crew.size - 1
+    (others, earlier) = (crew[..last], rota[..last])
+    kept = useful_crew(others, is_short)
+    useful = useful_part(skills, is_short)
+    prove (kept + [useful])[..kept.size] == kept
+    prove is_good_place(skills, rota[last], is_short)
+    prove every role in 0..needs.size {
+      rota.count(taken => taken == role)
+        == earlier.count(taken => taken == role) + if rota[last] == role { 1 } else { 0 }
+    }
+
+    if rota[last] is some(role) and not is_open(is_short, role) {
+      prove useful.is_empty()
+      invents_no_cover(one_less(needs, role), others, earlier, is_short, less)
+    } else if can_fill(less, kept) {
+      invents_no_cover(needs, others, earlier, is_short, less)
+    } else if useful.first_where(role => can_fill(one_less(less, role), kept)) is some(role) {
+      prove skills.has(role) and is_open(is_short, role)
+      invents_no_cover(one_less(needs, role), others, earlier, is_short, one_less(less, role))
+    }
+  }
+}
