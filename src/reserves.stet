@@ -1,6 +1,6 @@
 // Works out which reserve to invite.
 import big { Integer }
-import ./forecast { Forecast }
+import ./forecast { Forecast, all_cases, covered_cases }
 import ./team { Team }
 
 // The weight of the covered turnouts if the person at this position is invited. Every forecast for
@@ -13,10 +13,39 @@ pub type Advice {
   pub readonly best: Invitation?,  // none if no reserve would raise the chance
 }
 
+// The invitation is for a reserve, and has the chance that inviting them really gives.
+spec fn is_exact(team: Team, invitation: Invitation) -> Bool {
+  team.people.get(invitation.reserve) is some(person)
+    and person.is_reserve
+    and invitation.covered.value() == covered_cases(team, invitation.reserve)
+}
+
+// `best` beats inviting nobody, and no reserve before position `end` beats it. If it's none, then
+// none of them beats inviting nobody.
+spec fn is_best_before(team: Team, best: Invitation?, end: Int) -> Bool {
+  highest = covered_cases(team, best?.reserve)
+  (if best is some(chosen) {
+    is_exact(team, chosen) and highest > covered_cases(team, none)
+  })
+    and every other, person in team.people {
+      if other < end and person.is_reserve { covered_cases(team, other) <= highest }
+    }
+}
+
 pub fn Advice.of(team: Team) -> Advice {
+  claim result.without_reserve.covered.value() == covered_cases(team, none)
+  claim result.without_reserve.total.value() == all_cases(team.people)
+  claim every invitation in result.invitations { is_exact(team, invitation) }
+
+  // The suggested reserve raises the exact chance, and at least as much as any other.
+  claim is_best_before(team, result.best, team.people.size)
+
   without_reserve = Forecast.of(team, none)
   var invitations = List<Invitation>(), best: Invitation? = none
   for reserve, person in team.people {
+    invariant every invitation in invitations { is_exact(team, invitation) }
+    invariant is_best_before(team, best, reserve)
+
     if not person.is_reserve { continue }
     invitation = Invitation { reserve, covered: Forecast.of(team, reserve).covered }
     is_best = match best {

@@ -61,3 +61,13 @@ test "the best reserve is the model's" (wanted: [Bool; 4], drawn: List<model.Mem
     expect invitation.covered.to_int() == model.odds(needs, members, invitation.reserve).covered
   }
 }
+
+test "inviting a reserve never lowers the chance" (
+  wanted: [model.Need; 4],
+  drawn: List<model.Member>,
+) {
+  advice = Advice.of(team_of_members(wanted.map(need => Int(need)), drawn.first_items(12)))
+  for invitation in advice.invitations {
+    expect invitation.covered.compare(advice.without_reserve.covered) >= 0
+  }
+}
