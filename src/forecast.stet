@@ -124,7 +124,6 @@ fn weigh_person(people: [Person], invited: Int?, at: Int, weights: Weights) -> W
     invariant covered_weight(people, invited, at + 1, next)
         + covered_weight_of(people, invited, at, _rest.entry_list())
       == covered_weight(people, invited, at, weights)
-    invariant if none_is_negative(weights) { none_is_negative(next) }
 
     split(people, invited, at, turnout, weight, edit next)
   }

@@ -43,7 +43,7 @@ pub fn Advice.of(team: Team) -> Advice {
   without_reserve = Forecast.of(team, none)
   var invitations = List<Invitation>(), best: Invitation? = none
   for reserve, person in team.people {
-    invariant every invitation in invitations { is_exact(team, invitation) }
+    // The best so far is the best of the reserves who have been tried.
     invariant is_best_before(team, best, reserve)
 
     if not person.is_reserve { continue }

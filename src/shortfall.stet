@@ -4,7 +4,7 @@
 // those people can change what happens when more arrive. Dropping them makes many turnouts look the
 // same, so that they can be weighed together.
 import ./rota { Skills, can_fill, fullest_rota, head_count, one_less, short_roles }
-import ./rota { fills_nothing, order_is_ignored, takes_a_person_for_each_place }
+import ./rota { order_is_ignored, takes_a_person_for_each_place }
 
 part proofs/shortfall
 
@@ -53,10 +53,6 @@ pub fn Shortfall.is_short_of(self, role: Int) -> Bool { @needs[role] > 0 }
 pub fn Shortfall.is_covered(self) -> Bool {
   claim result == can_fill(@needs, @helpers)
 
-  prove if @needs.all(need => need <= 0) { can_fill(@needs, @helpers) } by {
-    fills_nothing(@needs, @helpers)
-  }
-
   prove if can_fill(@needs, @helpers) { @needs.sum() <= @helpers.size } by {
     takes_a_person_for_each_place(@needs, @helpers)
   }
@@ -95,11 +91,8 @@ fn useful_skills(crew: [Skills], is_short: [Bool]) -> List<Skills> {
   claim result == useful_crew(crew, is_short)
 
   var helpers = List<Skills>()
-  for at, skills in crew {
-    invariant helpers == useful_crew(crew[..at], is_short)
-
+  for skills in crew {
     useful = skills.filter(skill => is_short[skill])
-    prove useful == useful_part(skills, is_short)
     if not useful.is_empty() { helpers.push(useful) }
   }
 

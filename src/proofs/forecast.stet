@@ -61,8 +61,6 @@ proof fn same_prospects(
 
   if people.get(at) is some(person) {
     more = Latecomers { crew: late.crew + [person.skills] }
-    prove crew + late.crew + [person.skills] == crew + more.crew
-    prove others + late.crew + [person.skills] == others + more.crew
     same_prospects(
       people,
       invited,

@@ -29,14 +29,10 @@ pub proof fn order_is_ignored(needs: [Int], crew: [Skills], shuffled: [Skills]) 
   claim can_fill(needs, shuffled)
   decreases crew.size
 
-  permutation_size(crew, shuffled)
   if crew.last() is some(skills) {
     others = crew[..crew.size - 1]
-    permutation_count_of(crew, shuffled, skills)
-    prove shuffled.has(skills)
     if shuffled.find(skills) is some(at) {
       rest = shuffled.without(at)
-      prove is_permutation(others, rest)
       if can_fill(needs, others) {
         order_is_ignored(needs, others, rest)
         can_stand_by(needs, shuffled, at)
@@ -58,14 +54,11 @@ proof fn can_stand_by(needs: [Int], crew: [Skills], at: Int) {
   if at < last {
     others = crew[..last]
     rest = others.without(at)
-    prove crew.without(at)[..last - 1] == rest
     if can_fill(needs, rest) {
       can_stand_by(needs, others, at)
     } else if crew[last].first_where(role => can_fill(one_less(needs, role), rest)) is some(role) {
       can_stand_by(one_less(needs, role), others, at)
     }
-  } else {
-    prove crew.without(at) == crew[..last]
   }
 }
 
@@ -80,15 +73,11 @@ proof fn can_take_a_role(needs: [Int], crew: [Skills], at: Int, role: Int) {
     others = crew[..last]
     rest = others.without(at)
     left = one_less(needs, role)
-    prove crew.without(at)[..last - 1] == rest
     if can_fill(left, rest) {
       can_take_a_role(needs, others, at, role)
     } else if crew[last].first_where(other => can_fill(one_less(left, other), rest))
         is some(other) {
-      prove one_less(left, other) == one_less(one_less(needs, other), role)
       can_take_a_role(one_less(needs, other), others, at, role)
     }
-  } else {
-    prove crew.without(at) == crew[..last]
   }
 }

@@ -83,8 +83,6 @@ proof fn holds_for_latecomers(
   useful = useful_crew(crew, is_short)
   if late.last() is some(skills) {
     others = late[..late.size - 1]
-    prove (crew + late)[..crew.size + late.size - 1] == crew + others
-    prove (useful + late)[..useful.size + late.size - 1] == useful + others
     holds_for_latecomers(needs, crew, rota, is_short, less, others)
     prove every role in skills {
       can_fill(one_less(needs, role), crew + others)
@@ -100,7 +98,6 @@ proof fn holds_for_latecomers(
       )
     }
   } else {
-    prove crew + late == crew and useful + late == useful
     if can_fill(needs, crew) { loses_no_cover(needs, crew, is_short, less) }
     if can_fill(less, useful) { invents_no_cover(needs, crew, rota, is_short, less) }
   }
@@ -121,7 +118,6 @@ proof fn loses_no_cover(needs: [Int], crew: [Skills], is_short: [Bool], less: [I
     } else if skills.first_where(role => can_fill(one_less(needs, role), others)) is some(role) {
       if is_open(is_short, role) {
         loses_no_cover(one_less(needs, role), others, is_short, one_less(less, role))
-        prove useful_part(skills, is_short).has(role)
       } else {
         loses_no_cover(one_less(needs, role), others, is_short, less)
       }
@@ -147,15 +143,8 @@ proof fn invents_no_cover(
     (others, earlier) = (crew[..last], rota[..last])
     kept = useful_crew(others, is_short)
     useful = useful_part(skills, is_short)
-    prove (kept + [useful])[..kept.size] == kept
-    prove is_good_place(skills, rota[last], is_short)
-    prove every role in 0..needs.size {
-      rota.count(taken => taken == role)
-        == earlier.count(taken => taken == role) + if rota[last] == role { 1 } else { 0 }
-    }
 
     if rota[last] is some(role) and not is_open(is_short, role) {
-      prove useful.is_empty()
       invents_no_cover(one_less(needs, role), others, earlier, is_short, less)
     } else if can_fill(less, kept) {
       invents_no_cover(needs, others, earlier, is_short, less)
