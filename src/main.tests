@@ -26,6 +26,8 @@ test "a roster is read from a file or from standard input" with scenarios {
     Skill in short supply  Chance  Share of closures
     cook                   19.00%            100.00%
     driver                 14.00%             73.68%
+    (Short means that one more person with the skill would fill another place.
+    Several skills can be short at once.)
 
     Best reserve to invite: Ed
 

@@ -6,6 +6,12 @@ import ./forecast { Forecast }
 import ./reserves { Advice, ranks_above }
 import ./team { Team }
 
+const what_short_means = """
+  (Short means that one more person with the skill would fill another place.
+  Several skills can be short at once.)
+
+  """
+
 pub fn write(team: Team) -> Text {
   advice = Advice.of(team)
   forecast = advice.without_reserve
@@ -36,7 +42,7 @@ fn shortages(team: Team, forecast: Forecast) -> Text {
     rows.push([team.roles[role].name, percentage(weight, forecast.total), share])
   }
 
-  format_table(rows, [:left, :right, :right])
+  format_table(rows, [:left, :right, :right]) + what_short_means
 }
 
 // Names the best reserve, and then ranks them all.
