@@ -18,3 +18,17 @@ SPEC.md is silent on these, so each has a working answer that the owner may want
 4. The covered and uncovered chances total one.
 5. The suggested reserve raises the exact chance at least as much as any other.
 6. A mistake in the roster is refused, and never quietly changes the answer.
+
+## Other rules
+- A tie between reserves, or between shortages, goes to whichever the roster lists first.
+- A passenger may have passengers of their own. Rides that go round in a circle are refused.
+- Someone who rides with a reserve only comes if that reserve is the one invited.
+- A skill that isn't a role is refused, since it's probably misspelled. So are a name that's listed
+  twice, a ride who isn't listed, a second ride and a roster with no roles. A skill that's repeated
+  counts once.
+- A name can have spaces, but no comma or colon. A comment takes a whole line.
+- A chance needs a `%` or a `/`, since a bare 1 could mean either 1% or certainty.
+- A number has to fit in 64 bits, so a percentage has at most 16 decimal places.
+- Percentages are rounded to two places, with halves to even. Only a sure thing is shown as 0.00% or
+  100.00%, and anything else that close as <0.01% or >99.99%.
+- A reserve's gain is in percentage points.
