@@ -27,6 +27,7 @@ SPEC.md is silent on these, so each has a working answer that the owner may want
   twice, a ride who isn't listed, a second ride and a roster with no roles. A skill that's repeated
   counts once.
 - A name can have spaces, but no comma or colon. A comment takes a whole line.
+- A line ends at LF, CR LF, a lone CR, a vertical tab, a form feed, U+0085, U+2028 or U+2029.
 - A chance needs a `%` or a `/`, since a bare 1 could mean either 1% or certainty.
 - A number has to fit in 64 bits, so a percentage has at most 16 decimal places.
 - Percentages are rounded to two places, with halves to even. Only a sure thing is shown as 0.00% or

@@ -28,11 +28,25 @@ pub fn Error.message(self) -> Text {
 // Each role's or person's position in the roster, by the key of their name.
 type Positions = Map<Text, Int>
 
+const byte_order_mark = "\u{feff}"
+
+// Everything else that Unicode says ends a line. An editor may show any of them as a new line, so a
+// comment mustn't run past one. CR LF comes first so that it counts once.
+const other_line_ends: List<Text> = [
+  "\r\n",
+  "\r",
+  "\u{b}",
+  "\u{c}",
+  "\u{85}",
+  "\u{2028}",
+  "\u{2029}",
+]
+
 pub fn parse(input: [u8]) -> Team {
   var roles = List<Role>(), listings = List<(Int, Listing)>()
   var role_at = Positions(), person_at = Positions()
-  without_byte_order_mark = input.strip_prefix([0xef, 0xbb, 0xbf]) else input
-  for index, text in without_byte_order_mark.split('\n').list() {
+  plain_input = with_plain_line_ends(input.strip_prefix(byte_order_mark) else input)
+  for index, text in plain_input.split('\n').list() {
     line = index + 1
     entry = roster_line.parse(text) catch mistake { fail Error.at_line(line, :malformed(mistake)) }
     match entry {
@@ -51,6 +65,12 @@ pub fn parse(input: [u8]) -> Team {
   if roles.is_empty() { fail Error.no_roles }
   people = listings.map(((line, listing)) => look_up(listing, line, role_at, person_at))
   Team { roles, people: with_rides_first(people) }
+}
+
+fn with_plain_line_ends(input: [u8]) -> List<u8> {
+  var plain = copy input
+  for line_end in other_line_ends { plain = plain.replace(line_end, "\n") }
+  plain
 }
 
 fn add_name(edit positions: Positions, name: Str, line: Int) {

@@ -22,6 +22,12 @@ test "a file from Windows reads the same" {
     == parse("role cook: 1\nvolunteer Bo: 5%, cook")
 }
 
+test "every kind of line end stops a comment, and counts as one line" {
+  end = each("\n", "\r\n", "\r", "\u{b}", "\u{c}", "\u{85}", "\u{2028}", "\u{2029}")
+  team = parse("role cook: 1\n# a note{end}volunteer Bo: 5%, cook{end}{end}reserve Cy: 5%\n")
+  expect team.people.map(person => "{person.name} {person.line}").sorted() == ["Bo 3", "Cy 5"]
+}
+
 test "a mistake is refused, with its line" {
   expect refusal("# nothing yet") == "the roster has no roles, such as 'role cook: 3'"
   expect refusal("\n\ncook: 3") == "line 3: a line starts with role, volunteer, reserve or #"
