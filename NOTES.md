@@ -27,6 +27,10 @@ SPEC.md is silent on these, so each has a working answer that the owner may want
   twice, a ride who isn't listed, a second ride and a roster with no roles. A skill that's repeated
   counts once.
 - A name can have spaces, but no comma or colon. A comment takes a whole line.
+- Two names are the same if they differ only in case, in the kind or amount of space between words,
+  in invisible characters, or in the style of a character (a curly apostrophe or quote, a long dash,
+  a ligature or a full-width letter). Accents count, and so does whether there's a space at all.
+- A name with nothing visible is refused, and so is a role whose name starts with `rides with`.
 - A line ends at LF, CR LF, a lone CR, a vertical tab, a form feed, U+0085, U+2028 or U+2029.
 - A chance needs a `%` or a `/`, since a bare 1 could mean either 1% or certainty.
 - A number has to fit in 64 bits, so a percentage has at most 16 decimal places.

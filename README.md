@@ -53,9 +53,9 @@ And it prints:
 - `rides with NAME`, among the skills, makes someone a passenger. Their chance is then the chance
   that they come if their ride does. Apart from rides, people cancel independently.
 
-Lines may come in any order, names ignore case, and a line that starts with `#` is a comment. Give
-`-` as the file to read standard input. It exits with 1 for a mistake in the roster, 2 for a wrong
-command line or a file that can't be read, and 3 if the output couldn't be written.
+Lines may come in any order, names ignore case and extra spaces, and a line that starts with `#` is
+a comment. Give `-` as the file to read standard input. It exits with 1 for a mistake in the roster,
+2 for a wrong command line or a file that can't be read, and 3 if the output couldn't be written.
 
 ## How large a team
 There's no limit, but time and memory grow quickly with the variety of people's skills, and each

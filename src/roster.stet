@@ -1,5 +1,6 @@
-// Reads a roster into a team. Its lines may come in any order, and names ignore case.
-import unicode { name_key }
+// Reads a roster into a team. Its lines may come in any order, and names are compared by their
+// keys.
+import ./names
 import ./roster_line { Listing, Mistake }
 import ./team { Person, Role, Team }
 
@@ -74,15 +75,15 @@ fn with_plain_line_ends(input: [u8]) -> List<u8> {
 }
 
 fn add_name(edit positions: Positions, name: Str, line: Int) {
-  if positions.has(name_key(name)) { fail Error.at_line(line, :listed_twice(name)) }
-  positions[name_key(name)] = positions.size
+  if positions.has(names.key(name)) { fail Error.at_line(line, :listed_twice(name)) }
+  positions[names.key(name)] = positions.size
 }
 
 fn look_up(listing: Listing, line: Int, role_at: Positions, person_at: Positions) -> Person {
   var skills = List<Int>()
   for name in listing.skills {
     skills.push_unique(
-      role_at.get(name_key(name)) else fail Error.at_line(line, :unknown_skill(name))
+      role_at.get(names.key(name)) else fail Error.at_line(line, :unknown_skill(name))
     )
   }
 
@@ -90,7 +91,7 @@ fn look_up(listing: Listing, line: Int, role_at: Positions, person_at: Positions
 
   var ride: Int? = none
   if listing.ride is some(name) {
-    ride = person_at.get(name_key(name)) else fail Error.at_line(line, :unknown_ride(name))
+    ride = person_at.get(names.key(name)) else fail Error.at_line(line, :unknown_ride(name))
   }
 
   Listing { name, is_reserve, attendance, .. } = listing

@@ -41,6 +41,23 @@ test "a mistake is refused, with its line" {
     == "line 2: the rides that this person depends on go round in a circle"
 }
 
+test "a name that's repeated in another spelling is refused" {
+  again = each("Ann  Lee", "Ann\u{a0}Lee", "Ann\tLee", "ann lee\u{200b}", "Ａnn Lee")
+  expect parse(
+    "role cook: 2\nvolunteer Ann Lee: 50%, cook\nvolunteer {again}: 50%, cook"
+  ) fails :at_line(3, :listed_twice(_))
+  expect parse("role Ann Lee: 1\nrole {again}: 1") fails :at_line(2, :listed_twice(_))
+}
+
+test "a skill or a ride is found in another spelling" {
+  team = parse("""
+    role first aider: 1
+    volunteer Ann O’Neil: 50%
+    volunteer Bo: 50%, first\u{a0}aider\u{200b}, rides with Ann  O'Neil
+    """)
+  expect team.people[1].skills == [0] and team.people[1].ride == 0
+}
+
 type Seat = Int where 0 <= it < 5
 
 test "everyone keeps their own ride, unless the rides go round in a circle" (rides: [Seat?; 5]) {

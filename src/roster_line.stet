@@ -1,5 +1,5 @@
 // Reads one line of a roster, without looking up the names in it.
-import unicode
+import ./names
 import ./team { Attendance, Role }
 
 pub type Entry = role(Role) | person(Listing)
@@ -18,6 +18,7 @@ pub table Mistake | message: Str {
   unknown_kind    | "a line starts with role, volunteer, reserve or #"
   no_colon        | "expected a colon after the name, as in 'role cook: 3'"
   bad_name        | "a name can't be blank or have a comma in it"
+  ride_as_role    | "a role's name can't start with 'rides with'"
   bad_need        | "expected the number of people that the role takes, as in 'role cook: 3'"
   bad_chance      | "expected a chance from 0% to 100% after the name, such as 90%, 87.5% or 2/3"
   long_number     | "a number has too many digits"
@@ -27,16 +28,18 @@ pub table Mistake | message: Str {
 
 // Returns none for a blank line or a comment.
 pub fn parse(line: [u8]) -> Entry? {
-  text = unicode.trim(line.utf8() else fail Mistake.not_utf8)
+  text = names.single_spaced(line.utf8() else fail Mistake.not_utf8)
   if text.is_empty() or text.starts_with("#") { return none }
 
   (heading, after_colon) = text.cut(':')
   (kind, name) = first_word(heading)
   if kind is not "role" | "volunteer" | "reserve" { fail Mistake.unknown_kind }
   details = after_colon else fail Mistake.no_colon
-  if name.is_empty() or name.has(',') { fail Mistake.bad_name }
+  if names.key(name).is_empty() or name.has(',') { fail Mistake.bad_name }
 
   if kind == "role" {
+    // Nobody could list this role as a skill, since it would be read as their ride.
+    if "{names.key(name)} ".starts_with("rides with ") { fail Mistake.ride_as_role }
     return :role(Role { name, need: parse_digits(details.trim(), :bad_need) })
   }
 
@@ -44,7 +47,7 @@ pub fn parse(line: [u8]) -> Entry? {
 }
 
 fn parse_listing(name: Str, is_reserve: Bool, details: Str) -> Listing {
-  items = details.split(',').map(item => unicode.trim(item))
+  items = details.split(',').map(item => item.trim())
   attendance = parse_attendance(items[0])
   var listing = Listing { name, is_reserve, attendance, skills: [], ride: none }
   for item in items[1..] {
@@ -69,8 +72,8 @@ fn ride_in(item: Str) -> Text? {
 
 // Returns the first word in lower case, and what follows it.
 fn first_word(text: Str) -> (Text, Str) {
-  end = text.find_in(ascii_set(" \t")) else text.size
-  (text[..end].lower_ascii(), unicode.trim(text[end..]))
+  end = text.find_or_end(' ')
+  (text[..end].lower_ascii(), text[end..].trim())
 }
 
 // A bare number is refused, since 1 could mean either 1% or certainty.

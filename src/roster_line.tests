@@ -21,6 +21,12 @@ test "a person has a chance, and then skills and a ride in any order" {
     and bo.skills.is_empty()
 }
 
+test "any whitespace reads as one space" {
+  gap = each("  ", "\t", "\u{a0}", "\u{202f} ")
+  plain = "volunteer Ann Lee : 90 % , first aider , rides with Bo Ray"
+  expect parse(plain.replace(" ", gap)) == parse(plain)
+}
+
 test "a chance is a percentage or a fraction" {
   expect parse_attendance("0%") == Attendance { comes: 0, out_of: 100 }
   expect parse_attendance("100 %") == Attendance { comes: 100, out_of: 100 }
@@ -39,7 +45,8 @@ test "each mistake is named" {
   expect parse([0xff]) fails :not_utf8
   expect parse(each("cook: 3", "roles cook: 3", ":")) fails :unknown_kind
   expect parse(each("role cook", "volunteer Ann 90%")) fails :no_colon
-  expect parse(each("role: 3", "volunteer Lee, Ann: 90%")) fails :bad_name
+  expect parse(each("role: 3", "volunteer Lee, Ann: 90%", "reserve \u{200b}: 9%")) fails :bad_name
+  expect parse(each("role Rides  with Ann: 1", "role rides with: 0")) fails :ride_as_role
   expect parse(each("role cook:", "role cook: -1", "role cook: 1.5")) fails :bad_need
   expect parse("volunteer Ann: cook, 90%") fails :bad_chance
   expect parse("role cook: 9223372036854775808") fails :long_number
