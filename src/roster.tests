@@ -1,3 +1,5 @@
+import ./plain_reader { alphabet }
+
 fn refusal(roster: Str) -> Text {
   _ = parse(roster) catch e { return e.message() }
   "accepted"
@@ -88,4 +90,85 @@ test "a damaged roster is read or refused, and never crashes" (position: u16, ne
   index = Int(position) % input.size
   if new_byte is some(byte) { input[index] = byte } else { input.truncate(index) }
   _ = parse(input) catch e { expect not e.message().is_empty() }
+}
+
+// The names are one slip apart, so that damage can turn one into another.
+const sample = """
+  # a note
+  volunteer Al a: 87.5%, cook, rides with Al
+  role cook: 2
+  Reserve Ala: 2/3, cook a, cook, rides with Al a
+  role cook a: 10
+  #
+  volunteer Al: 100%
+  """
+
+// What the program takes a roster to mean, in the words of the plain reader.
+fn meaning(roster: Str) -> List<Text>? {
+  team = parse(roster) catch _ { return none }
+  var sentences = team.roles.map(role => "{role.name} takes {role.need}")
+  for person in team.people {
+    var journey = copy person.name, ride = person.ride
+    while ride is some(at) {
+      journey.add(" with {team.people[at].name}")
+      ride = team.people[at].ride
+    }
+
+    kind = if person.is_reserve { "reserve" } else { "volunteer" }
+    chance = "{person.attendance.comes}/{person.attendance.out_of}"
+    skills = person.skills.map(role => copy team.roles[role].name).sorted()
+    sentences.push("line {person.line}: {kind} {journey}, {chance}, {skills}")
+  }
+
+  sentences.sorted()
+}
+
+fn expect_plain_meaning(roster: Str) {
+  (found, plain) = (meaning(roster), plain_reader.meaning(roster))
+  if found != plain {
+    panic("{[roster]} was read as {found else []}, and not as {plain else []}")
+  }
+}
+
+test "after any one slip, a roster is refused or means just what it says" {
+  expect meaning(sample)?.size == 5
+  for at in 0..sample.size {
+    (before, after) = (sample[..at], sample[at + 1..])
+    expect_plain_meaning(before)
+    expect_plain_meaning(before + after)
+    for char in alphabet.chars {
+      expect_plain_meaning("{before}{char}{after}")
+      expect_plain_meaning("{before}{char}{sample[at..]}")
+    }
+  }
+}
+
+type Slip = insert(u8, u8) | delete(u8) | repeat_line(u8) | delete_line(u8)
+
+test "after several slips, a roster is refused or means just what it says" (slips: List<Slip>) {
+  var lines = sample.lines().map(line => line.char_list())
+  chars = alphabet.char_list()
+  for index, slip in slips.first_items(6) {
+    line = (index + slips.size) % lines.size
+    match slip {
+      :insert(at, pick) => {
+        lines[line].insert(Int(at) % (lines[line].size + 1), chars[Int(pick) % chars.size])
+      }
+      :delete(at) => if not lines[line].is_empty() {
+        lines[line].remove(Int(at) % lines[line].size)
+      }
+      :repeat_line(at) => lines.insert(Int(at) % lines.size, copy lines[line])
+      :delete_line(at) => lines.remove(Int(at) % lines.size)
+    }
+
+    expect_plain_meaning(lines.map(each => each.map(char => "{char}").join("")).join("\n"))
+  }
+}
+
+test "a line that's pasted twice is refused, whatever is hidden in the copy" {
+  line = each("volunteer Al a: 87.5%, cook", "role cook a: 10")
+  hidden = each("\u{200b}", "\u{ad}", "\u{2060}", "\u{feff}", "\u{202c}", "\u{1b}")
+  for at in 0..=line.size {
+    expect parse("{sample}\n{line[..at]}{hidden}{line[at..]}") fails :at_line(8, _)
+  }
 }
