@@ -1,5 +1,6 @@
 // A slow and obvious version of SPEC.md for the tests to compare with. It calls none of the
 // program's code.
+import random
 
 pub type Need = Int where 0 <= it <= 2
 
@@ -34,6 +35,47 @@ pub fn is_short(needs: [Int], crew: [List<Int>], role: Int) -> Bool {
   var larger = copy crew
   larger.push([role])
   fewest_gaps(needs, larger) < fewest_gaps(needs, crew)
+}
+
+// Each person's skills are the bits of a number.
+pub type SkillBits = Int
+
+// Gives the same answer as `fewest_gaps`, and is quick for a large crew. By Hall's theorem, it's
+// the most that the places in any group of roles outnumber the people who can help with that group.
+pub fn gaps_by_counting(needs: [Int], crew: [SkillBits]) -> Int {
+  var most = 0
+  for group in 0..(1 << needs.size) {
+    var places = 0
+    for role, need in needs { places += need * ((group >> role) & 1) }
+    most = max(most, places - crew.count(skills => (skills & group) != 0))
+  }
+
+  most
+}
+
+pub fn is_short_by_counting(needs: [Int], crew: [SkillBits], role: Int) -> Bool {
+  gaps_by_counting(needs, crew + [1 << role]) < gaps_by_counting(needs, crew)
+}
+
+pub fn bits_of(skills: [Int]) -> SkillBits { skills.sum(role => 1 << role) }
+
+// Draws up to three different skills.
+pub fn draw_skills(edit rng: random.Rng, role_count: Int) -> List<Int> {
+  var skills = List<Int>()
+  for _ in 0..3 {
+    if rng.below(4) > 0 { skills.push_unique(rng.below(role_count)) }
+  }
+
+  skills
+}
+
+test "counting finds the same gaps as trying every way" (
+  wanted: [Need; 4],
+  people: List<Abilities>,
+) {
+  needs = wanted.map(need => Int(need))
+  crew = people.first_items(7).map(skills_of)
+  expect gaps_by_counting(needs, crew.map(skills => bits_of(skills))) == fewest_gaps(needs, crew)
 }
 
 pub type Quarters = Int where 0 <= it <= 4

@@ -1,3 +1,4 @@
+import random
 import ./model
 
 const driver = 0
@@ -42,6 +43,23 @@ test "each arrival leaves the shortfall that the model finds" (
     expect shortfall.is_covered() == (model.fewest_gaps(needs, crew[..arrived]) == 0)
     for role in 0..needs.size {
       expect shortfall.is_short_of(role) == model.is_short(needs, crew[..arrived], role)
+    }
+  }
+}
+
+test "the model agrees on up to 50 arrivals, eight roles and six places in a role" (seed: u64) {
+  var rng = random.new(seed)
+  needs = List.filled_by(1 + rng.below(8), _ => rng.below(7))
+  var shortfall = Shortfall.new(needs), crew = List<model.SkillBits>()
+  for _ in 0..50 {
+    skills = model.draw_skills(edit rng, needs.size)
+    shortfall = shortfall.joined_by(skills)
+    crew.push(model.bits_of(skills))
+
+    expect shortfall.is_covered() == (model.gaps_by_counting(needs, crew) == 0)
+    if shortfall.is_covered() { break }
+    for role in 0..needs.size {
+      expect shortfall.is_short_of(role) == model.is_short_by_counting(needs, crew, role)
     }
   }
 }
