@@ -1,5 +1,7 @@
 // These tests run the real main on a simulated machine.
+import random
 import server/scenarios { CommandResult, run_command }
+import ./drawn_roster { Roster }
 
 const shared_car = """
   role driver: 1
@@ -39,6 +41,19 @@ test "a roster is read from a file or from standard input" with scenarios {
   with_tool(() => {
     expect run_command("shift.txt") == CommandResult { stdout }
     expect run_command("-", input: shared_car) == CommandResult { stdout }
+  })
+}
+
+test "a drawn roster prints the model's answer, to the last figure" (seed: u64) with scenarios {
+  set_time_limit(120s)
+  var rng = random.new(seed)
+  drawn = Roster.draw(edit rng)
+  input = drawn.text(edit rng)
+  with_tool(() => {
+    run = run_command("-", input: input)
+    expect run.exit_code == 0 and run.stderr == ""
+    printed = run.stdout.lines().map(line => line.words().list().join(" "))
+    expect printed.filter(line => not line.is_empty()) == drawn.answer()
   })
 }
 
