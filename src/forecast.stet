@@ -77,15 +77,19 @@ pub fn Forecast.of(team: Team, invited: Int?) -> Forecast {
   claim result.covered.value() == covered_cases(team, invited)
   claim result.total.value() == all_cases(team.people)
 
+  // There's always an answer, given the time and the memory.
+  claim never panics except ["deep recursion"]
+  claim terminates
+
   var weights = Weights(), total = Integer.from_int(1)
   weights[Turnout { shortfall: Shortfall.new(team.needs()), absent_rides: [] }] = total
   for at, person in team.people {
     invariant total.value() == all_cases(team.people[..at])
       and total_weight(weights) == total.value()
     invariant covered_weight(team.people, invited, at, weights) == covered_cases(team, invited)
-    invariant none_is_negative(weights)
+    invariant none_is_negative(weights) and have_every_role(team, weights)
 
-    weights = weigh_person(team.people, invited, at, weights)
+    weights = weigh_person(team, invited, at, weights)
     total = total.mul_int(person.attendance.out_of)
   }
 
@@ -110,22 +114,24 @@ pub fn Forecast.of(team: Team, invited: Int?) -> Forecast {
 }
 
 // Splits each turnout by whether the person at this position comes.
-fn weigh_person(people: [Person], invited: Int?, at: Int, weights: Weights) -> Weights {
-  require 0 <= at < people.size
-  claim total_weight(result) == total_weight(weights) * people[at].attendance.out_of
-  claim covered_weight(people, invited, at + 1, result)
-    == covered_weight(people, invited, at, weights)
+fn weigh_person(team: Team, invited: Int?, at: Int, weights: Weights) -> Weights {
+  require 0 <= at < team.people.size
+  proved require have_every_role(team, weights)
+  claim have_every_role(team, result)
+  claim total_weight(result) == total_weight(weights) * team.people[at].attendance.out_of
+  claim covered_weight(team.people, invited, at + 1, result)
+    == covered_weight(team.people, invited, at, weights)
   claim if none_is_negative(weights) { none_is_negative(result) }
 
   var next = Weights()
   for turnout, weight in weights {
     invariant total_weight(next)
-      == (total_weight(weights) - weight_of(_rest.entry_list())) * people[at].attendance.out_of
-    invariant covered_weight(people, invited, at + 1, next)
-        + covered_weight_of(people, invited, at, _rest.entry_list())
-      == covered_weight(people, invited, at, weights)
+      == (total_weight(weights) - weight_of(_rest.entry_list())) * team.people[at].attendance.out_of
+    invariant covered_weight(team.people, invited, at + 1, next)
+        + covered_weight_of(team.people, invited, at, _rest.entry_list())
+      == covered_weight(team.people, invited, at, weights)
 
-    split(people, invited, at, turnout, weight, edit next)
+    split(team, invited, at, turnout, weight, edit next)
   }
 
   next
@@ -133,40 +139,43 @@ fn weigh_person(people: [Person], invited: Int?, at: Int, weights: Weights) -> W
 
 // Shares out one turnout's weight between the turnouts that it can lead to.
 fn split(
-  people: [Person],
+  team: Team,
   invited: Int?,
   at: Int,
   turnout: Turnout,
   weight: Integer,
   edit next: Weights,
 ) {
-  claim total_weight(next) == total_weight(old next) + weight.value() * people[at].attendance.out_of
-  claim covered_weight(people, invited, at + 1, next)
-    == covered_weight(people, invited, at + 1, old next)
-      + weight.value() * prospects(people, invited, at, turnout)
+  proved require turnout.shortfall.needs.size == team.roles.size and have_every_role(team, next)
+  claim have_every_role(team, next)
+  claim total_weight(next)
+    == total_weight(old next) + weight.value() * team.people[at].attendance.out_of
+  claim covered_weight(team.people, invited, at + 1, next)
+    == covered_weight(team.people, invited, at + 1, old next)
+      + weight.value() * prospects(team.people, invited, at, turnout)
   claim if none_is_negative(old next) and weight.value() >= 0 { none_is_negative(next) }
 
-  person = people[at]
+  person = team.people[at]
   comes = ways_to_come(person, invited == at, turnout.absent_rides)
   stays_away = person.attendance.out_of - comes
-  proof prospects_split(people, invited, at, turnout)
+  proof prospects_split(team.people, invited, at, turnout)
   if comes > 0 {
     present = Turnout {
       shortfall: turnout.shortfall.joined_by(person.skills),
-      absent_rides: still_missed(people, at + 1, turnout.absent_rides),
+      absent_rides: still_missed(team.people, at + 1, turnout.absent_rides),
     }
 
-    proof present_is_kept(people, invited, at, turnout, present)
+    proof present_is_kept(team.people, invited, at, turnout, present)
     add_weight(edit next, present, weight.mul_int(comes))
   }
 
   if stays_away > 0 {
     absent = Turnout {
       ..turnout,
-      absent_rides: still_missed(people, at + 1, turnout.absent_rides + [at]),
+      absent_rides: still_missed(team.people, at + 1, turnout.absent_rides + [at]),
     }
 
-    proof absent_is_kept(people, invited, at, turnout, absent)
+    proof absent_is_kept(team.people, invited, at, turnout, absent)
     add_weight(edit next, absent, weight.mul_int(stays_away))
   }
 }
@@ -201,11 +210,18 @@ fn add_weight(edit weights: Weights, turnout: Turnout, weight: Integer) {
 
   claim if none_is_negative(old weights) and weight.value() >= 0 { none_is_negative(weights) }
 
+  spec before = weights.entry_list()
   edit sum = weights.get_or_insert(turnout, Integer.from_int(0))
   sum = sum.add(weight)
+  spec total = sum
+  prove identical(weights.entry_list(), map_with_entry(before, turnout, total))
+  proof adds_to_every_count(before, turnout, total, weight.value())
 }
 
 fn weight_short_of(weights: Weights, role: Int) -> Integer {
+  proved require every turnout, _ in weights { 0 <= role < turnout.shortfall.needs.size }
+  claim never panics
+
   var sum = Integer.from_int(0)
   for turnout, weight in weights {
     if turnout.shortfall.is_short_of(role) { sum = sum.add(weight) }

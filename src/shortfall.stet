@@ -4,6 +4,10 @@
 // those people can change what happens when more arrive. Dropping them makes many turnouts look the
 // same, so that they can be weighed together.
 import ./rota { Skills, can_fill, fullest_rota, head_count, one_less, short_roles }
+import ./rota {
+  Plan, are_roles, are_short_roles, heads, is_in, is_placed_in, is_valid, is_well_formed,
+}
+import ./rota { makes_room, places_filled, leaves_a_place }
 import ./rota { order_is_ignored, takes_a_person_for_each_place }
 
 part proofs/shortfall
@@ -14,6 +18,9 @@ pub type Shortfall {
   // The skills of those who can help with the other roles, sorted so that equal crews are equal.
   pub readonly helpers: List<Skills>,
 }
+  claim is_well_formed(@needs, @helpers)
+  // Until every role is settled, there are more places than helpers.
+  claim if any need in @needs { need > 0 } { @helpers.size < @needs.sum() }
 
 // Any number of people who might still arrive.
 pub spec data Latecomers { crew: List<Skills> }
@@ -26,10 +33,21 @@ pub spec fn are_alike(needs: [Int], crew: [Skills], other_needs: [Int], others: 
 }
 
 // The shortfall before anyone has arrived.
-pub fn Shortfall.new(needs: [Int]) -> Shortfall { Shortfall { needs, helpers: [] } }
+pub fn Shortfall.new(needs: [Int]) -> Shortfall {
+  proved require every need in needs { need >= 0 }
+
+  Shortfall { needs, helpers: [] }
+}
 
 // The shortfall after one more person has arrived.
 pub fn Shortfall.joined_by(self, skills: Skills) -> Shortfall {
+  proved require are_roles(skills, @needs.size)
+  claim result.needs.size == @needs.size
+
+  // The matching always passes its check.
+  claim never panics except ["deep recursion"]
+  claim terminates
+
   // Nothing that's left out could ever change whether the shift is covered.
   claim are_alike(result.needs, result.helpers, @needs, @helpers + [skills])
 
@@ -40,9 +58,12 @@ pub fn Shortfall.joined_by(self, skills: Skills) -> Shortfall {
   if not settles(@needs, crew, rota, is_short) { panic("the rota doesn't fill the settled roles") }
 
   var helpers = useful_skills(crew, is_short)
+  spec unsorted = helpers
   helpers.sort()
+  proof permutation_all(helpers, unsorted, each => are_roles(each, is_short.size))
   needs = List.filled_by(@needs.size, role => if is_short[role] { @needs[role] } else { 0 })
   proof settling_is_safe(@needs, crew, rota, is_short, needs, helpers)
+  proof too_few_helpers(@needs, crew, rota, is_short, needs)
   Shortfall { needs, helpers }
 }
 
@@ -52,6 +73,7 @@ pub fn Shortfall.is_short_of(self, role: Int) -> Bool { @needs[role] > 0 }
 // Whether every place can be filled.
 pub fn Shortfall.is_covered(self) -> Bool {
   claim result == can_fill(@needs, @helpers)
+  claim never panics
 
   prove if can_fill(@needs, @helpers) { @needs.sum() <= @helpers.size } by {
     takes_a_person_for_each_place(@needs, @helpers)

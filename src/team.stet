@@ -19,6 +19,9 @@ pub data Person {
 pub data Team { roles: List<Role>, people: List<Person> }
   where every at, person in people {
     if person.ride is some(ride) { 0 <= ride < at }
-  }
+  },
+    every person in people {
+      every skill in person.skills { 0 <= skill < roles.size }
+    }
 
 pub fn Team.needs(self) -> List<Int> { @roles.map(role => role.need) }

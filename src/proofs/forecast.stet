@@ -11,6 +11,10 @@ spec fn none_is_negative(weights: Weights) -> Bool {
   every _, weight in weights { weight.value() >= 0 }
 }
 
+spec fn have_every_role(team: Team, weights: Weights) -> Bool {
+  every turnout, _ in weights { turnout.shortfall.needs.size == team.roles.size }
+}
+
 // In how many cases of the people from `at` on this turnout ends up covered.
 spec fn prospects(people: [Person], invited: Int?, at: Int, turnout: Turnout) -> Int {
   opaque
@@ -159,4 +163,30 @@ spec fn prospects_if_absent(people: [Person], invited: Int?, at: Int, turnout: T
 proof fn final_prospects(people: [Person], invited: Int?, turnout: Turnout) {
   claim prospects(people, invited, people.size, turnout)
     == if can_fill(turnout.shortfall.needs, turnout.shortfall.helpers) { 1 } else { 0 }
+}
+
+proof fn adds_to_every_count(
+  entries: [MapEntry<Turnout, Integer>],
+  turnout: Turnout,
+  sum: Integer,
+  extra: Int,
+) {
+  require sum.value()
+    == extra + if map_get(entries, turnout) is some(was) { was.value() } else { 0 }
+  claim every people: List<Person> {
+    every invited: Int? {
+      every at: Int {
+        covered_weight_of(people, invited, at, map_with_entry(entries, turnout, sum))
+          == covered_weight_of(people, invited, at, entries)
+            + extra * prospects(people, invited, at, turnout)
+      }
+    }
+  } by {
+    map_sum_with(
+      entries,
+      turnout,
+      sum,
+      entry => entry.value.value() * prospects(people, invited, at, entry.key),
+    )
+  }
 }

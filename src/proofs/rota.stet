@@ -81,3 +81,177 @@ proof fn can_take_a_role(needs: [Int], crew: [Skills], at: Int, role: Int) {
     }
   }
 }
+
+spec fn joined(group: Group, flags: [Bool]) -> Group {
+  claim result.flags.size == flags.size
+  claim every role, flag in flags { result.flags[role] == (flag or is_in(group.flags, role)) }
+
+  Group { flags: range_list(0, flags.size).map(role => flags[role] or is_in(group.flags, role)) }
+}
+
+spec fn has_grown(before: [Bool], after: [Bool]) -> Bool {
+  after.size == before.size
+    and (every role, flag in before {
+      if flag { after[role] }
+    })
+    and after.count(was_tried => not was_tried) <= before.count(was_tried => not was_tried)
+}
+
+// Each role that has been tried since is full, and so is everything else that its people can do.
+spec fn are_dead_ends(
+  needs: [Int],
+  crew: [Skills],
+  rota: [Int?],
+  before: [Bool],
+  tried: [Bool],
+) -> Bool {
+  rota.size == crew.size
+    and (every role, need in needs {
+      if is_in(tried, role) and not is_in(before, role) { heads(rota, role) >= need }
+    })
+    and every person, taken in rota {
+      if is_placed_in(tried, taken) and not is_placed_in(before, taken) {
+        are_in(tried, crew[person])
+      }
+    }
+}
+
+// Someone has stayed where they were, or has gone from one untried role to another.
+spec fn is_fair_move(tried: [Bool], from: Int?, to: Int?) -> Bool {
+  to == from
+    or (from is not none
+      and to is not none
+      and not is_placed_in(tried, from)
+      and not is_placed_in(tried, to))
+}
+
+spec fn has_moved(
+  needs: [Int],
+  crew: [Skills],
+  person: Int,
+  tried: [Bool],
+  before: [Int?],
+  after: [Int?],
+) -> Bool {
+  is_valid(needs, crew, after)
+    and before.size == after.size
+    and 0 <= person < after.size
+    and after[person] is not none
+    and not is_placed_in(tried, after[person])
+    and (every other in 0..after.size {
+      other == person or is_fair_move(tried, before[other], after[other])
+    })
+    and every role in 0..needs.size {
+      left = heads(before, role) - Int(before[person] == role)
+      heads(after, role) >= left and if is_in(tried, role) { heads(after, role) == left }
+    }
+}
+
+spec fn has_made_room(
+  needs: [Int],
+  crew: [Skills],
+  role: Int,
+  tried: [Bool],
+  before: [Int?],
+  after: [Int?],
+) -> Bool {
+  is_valid(needs, crew, after)
+    and before.size == after.size
+    and 0 <= role < needs.size
+    and heads(after, role) < needs[role]
+    and (every other in 0..after.size { is_fair_move(tried, before[other], after[other]) })
+    and every each in 0..needs.size {
+      heads(after, each) >= heads(before, each) - Int(each == role)
+        and if is_in(tried, each) { heads(after, each) == heads(before, each) }
+    }
+}
+
+// Nobody has moved into a role that was jammed.
+spec fn avoids_jams(needs: [Int], crew: [Skills], before: [Int?], after: [Int?]) -> Bool {
+  before.size == after.size and every person, taken in after {
+    if taken != before[person] and taken is some(role) { is_in_no_jam(needs, crew, before, role) }
+  }
+}
+
+spec fn is_in_no_jam(needs: [Int], crew: [Skills], rota: [Int?], role: Int) -> Bool {
+  every group: Group {
+    if is_jammed(needs, crew, rota, group.flags) { not is_in(group.flags, role) }
+  }
+}
+
+spec fn stays_put(skills: [Int], taken: Int?, is_short: [Bool]) -> Bool {
+  taken is none
+    or is_placed_in(is_short, taken)
+    or every skill in skills { not is_in(is_short, skill) }
+}
+
+// Each role that isn't full is marked. Each that's marked has a plan which makes room in it, and
+// only moves people who are in marked roles.
+spec fn are_explained(
+  needs: [Int],
+  crew: [Skills],
+  rota: [Int?],
+  is_short: [Bool],
+  plans: [Plan],
+) -> Bool {
+  is_short.size == needs.size and plans.size == needs.size and every role, need in needs {
+    if is_short[role] {
+      makes_room(needs, crew, rota, plans[role], role)
+        and moves_only(is_short, rota, plans[role].rota)
+        and is_in_no_jam(needs, crew, rota, role)
+    } else {
+      heads(rota, role) >= need
+    }
+  }
+}
+
+spec fn moves_only(flags: [Bool], before: [Int?], after: [Int?]) -> Bool {
+  after.size == before.size
+    and every person, taken in before { is_placed_in(flags, taken) or after[person] == taken }
+}
+
+// Adds a plan for the person's role: make room in a short role that they can do, and move them
+// there.
+spec fn with_move(
+  needs: [Int],
+  crew: [Skills],
+  rota: [Int?],
+  is_short: [Bool],
+  plans: [Plan],
+  person: Int,
+  role: Int,
+) -> [Plan] {
+  require is_valid(needs, crew, rota), are_explained(needs, crew, rota, is_short, plans)
+  require 0 <= person < crew.size, rota[person] == role, 0 <= role < needs.size, not is_short[role]
+  require any skill in crew[person] { is_in(is_short, skill) }
+  claim are_explained(needs, crew, rota, is_short.with_item_at(role, true), result)
+
+  skill = crew[person].first_where(each => is_in(is_short, each)) else return plans
+  plans.with_item_at(role, Plan { rota: plans[skill].rota.with_item_at(person, skill) })
+}
+
+proof fn nothing_else_is_short(
+  needs: [Int],
+  crew: [Skills],
+  rota: [Int?],
+  is_short: [Bool],
+  plans: [Plan],
+) {
+  require is_fullest(needs, crew, rota), are_explained(needs, crew, rota, is_short, plans)
+  require every person, taken in rota { stays_put(crew[person], taken, is_short) }
+  claim are_short_roles(needs, crew, rota, is_short)
+}
+
+// A rota with room in one role fills fewer places than there are.
+pub proof fn leaves_a_place(needs: [Int], crew: [Skills], rota: [Int?], role: Int) {
+  require is_well_formed(needs, crew), is_valid(needs, crew, rota)
+  require 0 <= role < needs.size, heads(rota, role) < needs[role]
+  claim places_filled(rota) < needs.sum()
+  decreases crew.size
+
+  if crew.size > 0 {
+    last = crew.size - 1
+    left = if rota[last] is some(taken) { one_less(needs, taken) } else { needs }
+    leaves_a_place(left, crew[..last], rota[..last], role)
+  }
+}

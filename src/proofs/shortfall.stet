@@ -1,15 +1,13 @@
 // Why settled roles, and the people who are no use anywhere else, can be dropped.
 part of shortfall
 
-spec fn is_open(is_short: [Bool], role: Int) -> Bool {
-  0 <= role < is_short.size and is_short[role]
-}
-
 spec fn useful_part(skills: [Int], is_short: [Bool]) -> List<Int> {
-  skills.filter(skill => is_open(is_short, skill))
+  skills.filter(skill => is_in(is_short, skill))
 }
 
 spec fn useful_crew(crew: [Skills], is_short: [Bool]) -> List<Skills> {
+  claim every skills in result { are_roles(skills, is_short.size) }
+
   skills = crew.last() else return []
   others = useful_crew(crew[..crew.size - 1], is_short)
   useful = useful_part(skills, is_short)
@@ -18,8 +16,8 @@ spec fn useful_crew(crew: [Skills], is_short: [Bool]) -> List<Skills> {
 
 spec fn is_good_place(skills: [Int], taken: Int?, is_short: [Bool]) -> Bool {
   role = taken else return true
-  is_open(is_short, role)
-    or (skills.has(role) and every skill in skills { not is_open(is_short, skill) })
+  is_in(is_short, role)
+    or (skills.has(role) and every skill in skills { not is_in(is_short, skill) })
 }
 
 spec fn are_well_placed(crew: [Skills], rota: [Int?], is_short: [Bool]) -> Bool {
@@ -35,7 +33,7 @@ spec fn is_narrowed(needs: [Int], less: [Int], is_short: [Bool]) -> Bool {
 
 spec fn fills_the_settled(needs: [Int], rota: [Int?], is_short: [Bool]) -> Bool {
   every role, need in needs {
-    is_open(is_short, role) or rota.count(taken => taken == role) >= need
+    is_in(is_short, role) or rota.count(taken => taken == role) >= need
   }
 }
 
@@ -116,7 +114,7 @@ proof fn loses_no_cover(needs: [Int], crew: [Skills], is_short: [Bool], less: [I
     if can_fill(needs, others) {
       loses_no_cover(needs, others, is_short, less)
     } else if skills.first_where(role => can_fill(one_less(needs, role), others)) is some(role) {
-      if is_open(is_short, role) {
+      if is_in(is_short, role) {
         loses_no_cover(one_less(needs, role), others, is_short, one_less(less, role))
       } else {
         loses_no_cover(one_less(needs, role), others, is_short, less)
@@ -144,13 +142,64 @@ proof fn invents_no_cover(
     kept = useful_crew(others, is_short)
     useful = useful_part(skills, is_short)
 
-    if rota[last] is some(role) and not is_open(is_short, role) {
+    if rota[last] is some(role) and not is_in(is_short, role) {
       invents_no_cover(one_less(needs, role), others, earlier, is_short, less)
     } else if can_fill(less, kept) {
       invents_no_cover(needs, others, earlier, is_short, less)
     } else if useful.first_where(role => can_fill(one_less(less, role), kept)) is some(role) {
-      prove skills.has(role) and is_open(is_short, role)
+      prove skills.has(role) and is_in(is_short, role)
       invents_no_cover(one_less(needs, role), others, earlier, is_short, one_less(less, role))
     }
+  }
+}
+
+// The rota fills each place in the settled roles, and has one for each helper too.
+proof fn places_every_helper(
+  needs: [Int],
+  crew: [Skills],
+  rota: [Int?],
+  is_short: [Bool],
+  less: [Int],
+) {
+  require is_narrowed(needs, less, is_short), fills_the_settled(needs, rota, is_short)
+  require rota.size == crew.size, every role, flag in is_short { flag or less[role] == 0 }
+  require every person, skills in crew {
+    is_placed_in(is_short, rota[person]) or every skill in skills { not is_in(is_short, skill) }
+  }
+
+  claim needs.sum() - less.sum() + useful_crew(crew, is_short).size <= places_filled(rota)
+  decreases crew.size
+
+  if crew.size > 0 {
+    last = crew.size - 1
+    if rota[last] is some(role) and not is_in(is_short, role) {
+      places_every_helper(one_less(needs, role), crew[..last], rota[..last], is_short, less)
+    } else {
+      places_every_helper(needs, crew[..last], rota[..last], is_short, less)
+    }
+  }
+}
+
+proof fn too_few_helpers(
+  needs: [Int],
+  crew: [Skills],
+  rota: [Int?],
+  is_short: [Bool],
+  less: [Int],
+) {
+  require is_well_formed(needs, crew), are_short_roles(needs, crew, rota, is_short)
+  require is_narrowed(needs, less, is_short),
+    every role, flag in is_short { flag or less[role] == 0 }
+  claim every need in less {
+    if need > 0 { useful_crew(crew, is_short).size < less.sum() }
+  }
+
+  places_every_helper(needs, crew, rota, is_short, less)
+  prove every role in 0..needs.size {
+    every plan: Plan {
+      if makes_room(needs, crew, rota, plan, role) { places_filled(rota) < needs.sum() }
+    }
+  } by {
+    leaves_a_place(needs, crew, plan.rota, role)
   }
 }
