@@ -23,6 +23,32 @@ pub spec fn one_less(needs: [Int], role: Int) -> [Int] {
   if 0 <= role < needs.size { needs.with_item_at(role, needs[role] - 1) } else { needs }
 }
 
+// What it means for a role to be short: one more person with that skill would fill one more place.
+pub spec fn lacks(needs: [Int], crew: [Skills], role: Int) -> Bool {
+  any empty: Places {
+    fills_all_but(needs, crew + [[role]], empty.count)
+      and not fills_all_but(needs, crew, empty.count)
+  }
+}
+
+pub spec data Places { count: Int }
+
+// The crew leaves at most this many places empty, since that many stand-ins would fill the rest.
+pub spec fn fills_all_but(needs: [Int], crew: [Skills], count: Int) -> Bool {
+  can_fill(needs, crew + stand_ins(needs.size, count))
+}
+
+// People who can do every role.
+pub spec fn stand_ins(role_count: Int, count: Int) -> [Skills] {
+  claim result.size == max(count, 0)
+
+  if count <= 0 {
+    []
+  } else {
+    stand_ins(role_count, count - 1) + [range_list(0, role_count)]
+  }
+}
+
 // Nobody needs less than nothing, and every skill is one of the roles.
 pub spec fn is_well_formed(needs: [Int], crew: [Skills]) -> Bool {
   (every need in needs { need >= 0 }) and every skills in crew { are_roles(skills, needs.size) }

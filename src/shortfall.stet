@@ -8,6 +8,9 @@ import ./rota {
   Plan, are_roles, are_short_roles, heads, is_in, is_placed_in, is_valid, is_well_formed,
 }
 import ./rota { makes_room, places_filled, leaves_a_place }
+import ./rota {
+  Places, fills_all_but, lacks, lacks_only_what_it_needs, stand_ins, stand_ins_finish,
+}
 import ./rota { order_is_ignored, takes_a_person_for_each_place }
 
 part proofs/shortfall
@@ -19,6 +22,7 @@ pub type Shortfall {
   pub readonly helpers: List<Skills>,
 }
   claim is_well_formed(@needs, @helpers)
+  claim every role, need in @needs { (need > 0) == lacks(@needs, @helpers, role) }
   // Until every role is settled, there are more places than helpers.
   claim if any need in @needs { need > 0 } { @helpers.size < @needs.sum() }
 
@@ -36,6 +40,7 @@ pub spec fn are_alike(needs: [Int], crew: [Skills], other_needs: [Int], others: 
 pub fn Shortfall.new(needs: [Int]) -> Shortfall {
   proved require every need in needs { need >= 0 }
 
+  proof starts_short(needs)
   Shortfall { needs, helpers: [] }
 }
 
@@ -64,11 +69,16 @@ pub fn Shortfall.joined_by(self, skills: Skills) -> Shortfall {
   needs = List.filled_by(@needs.size, role => if is_short[role] { @needs[role] } else { 0 })
   proof settling_is_safe(@needs, crew, rota, is_short, needs, helpers)
   proof too_few_helpers(@needs, crew, rota, is_short, needs)
+  proof keeps_the_short_roles(@needs, crew, rota, is_short, needs, helpers)
   Shortfall { needs, helpers }
 }
 
 // Whether one more person with this skill would fill one more place.
-pub fn Shortfall.is_short_of(self, role: Int) -> Bool { @needs[role] > 0 }
+pub fn Shortfall.is_short_of(self, role: Int) -> Bool {
+  claim result == lacks(@needs, @helpers, role)
+
+  @needs[role] > 0
+}
 
 // Whether every place can be filled.
 pub fn Shortfall.is_covered(self) -> Bool {

@@ -255,3 +255,76 @@ pub proof fn leaves_a_place(needs: [Int], crew: [Skills], rota: [Int?], role: In
     leaves_a_place(left, crew[..last], rota[..last], role)
   }
 }
+
+// A stand-in for each place that a rota leaves empty is enough.
+pub proof fn stand_ins_finish(needs: [Int], crew: [Skills], rota: [Int?], count: Int) {
+  require is_well_formed(needs, crew), is_valid(needs, crew, rota)
+  require needs.sum() <= places_filled(rota) + count
+  claim fills_all_but(needs, crew, count)
+
+  extra = stand_ins(needs.size, count)
+  stand_ins_go_first(needs, crew, rota, count)
+  order_is_ignored(needs, extra + crew, crew + extra)
+}
+
+proof fn stand_ins_go_first(needs: [Int], crew: [Skills], rota: [Int?], count: Int) {
+  require is_well_formed(needs, crew), is_valid(needs, crew, rota)
+  require needs.sum() <= places_filled(rota) + count
+  claim can_fill(needs, stand_ins(needs.size, count) + crew)
+  decreases crew.size
+
+  if crew.size > 0 {
+    last = crew.size - 1
+    left = if rota[last] is some(taken) { one_less(needs, taken) } else { needs }
+    stand_ins_go_first(left, crew[..last], rota[..last], count)
+  } else {
+    stand_ins_fill(needs, count)
+  }
+}
+
+proof fn stand_ins_fill(needs: [Int], count: Int) {
+  require needs.sum() <= count, every need in needs { need >= 0 }
+  claim can_fill(needs, stand_ins(needs.size, count))
+  decreases count
+
+  if needs.find_where(need => need > 0) is some(role) {
+    stand_ins_fill(one_less(needs, role), count - 1)
+  } else {
+    fills_nothing(needs, stand_ins(needs.size, count))
+  }
+}
+
+// A crew that fills some needs fills any that are no greater.
+proof fn fills_fewer(needs: [Int], fewer: [Int], crew: [Skills]) {
+  require can_fill(needs, crew), fewer.size == needs.size
+  require every role, need in fewer { need <= max(needs[role], 0) }
+  claim can_fill(fewer, crew)
+  decreases crew.size
+
+  if crew.last() is some(skills) {
+    others = crew[..crew.size - 1]
+    if can_fill(needs, others) {
+      fills_fewer(needs, fewer, others)
+    } else if skills.first_where(role => can_fill(one_less(needs, role), others)) is some(role) {
+      fills_fewer(one_less(needs, role), one_less(fewer, role), others)
+    }
+  }
+}
+
+// A role that takes nobody is never short.
+pub proof fn lacks_only_what_it_needs(needs: [Int], crew: [Skills], role: Int) {
+  require 0 <= role < needs.size, needs[role] <= 0
+  claim not lacks(needs, crew, role)
+
+  prove every empty: Places {
+    if fills_all_but(needs, crew + [[role]], empty.count) {
+      fills_all_but(needs, crew, empty.count)
+    }
+  } by {
+    extra = stand_ins(needs.size, empty.count)
+    order_is_ignored(needs, crew + [[role]] + extra, crew + extra + [[role]])
+    if can_fill(one_less(needs, role), crew + extra) {
+      fills_fewer(one_less(needs, role), needs, crew + extra)
+    }
+  }
+}

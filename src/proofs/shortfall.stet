@@ -203,3 +203,103 @@ proof fn too_few_helpers(
     leaves_a_place(needs, crew, plan.rota, role)
   }
 }
+
+// Crews that are alike are short of the same roles.
+pub proof fn lack_the_same(
+  needs: [Int],
+  crew: [Skills],
+  other_needs: [Int],
+  others: [Skills],
+  late: [Skills],
+  role: Int,
+) {
+  require are_alike(needs, crew, other_needs, others), needs.size == other_needs.size
+  claim lacks(needs, crew + late, role) == lacks(other_needs, others + late, role)
+
+  prove every empty: Places {
+    fills_all_but(needs, crew + late, empty.count)
+        == fills_all_but(other_needs, others + late, empty.count)
+      and fills_all_but(needs, crew + late + [[role]], empty.count)
+        == fills_all_but(other_needs, others + late + [[role]], empty.count)
+  } by {
+    extra = stand_ins(needs.size, empty.count)
+    fill_the_same(needs, crew, other_needs, others, Latecomers { crew: late + extra })
+    fill_the_same(needs, crew, other_needs, others, Latecomers { crew: late + [[role]] + extra })
+  }
+}
+
+proof fn fill_the_same(
+  needs: [Int],
+  crew: [Skills],
+  other_needs: [Int],
+  others: [Skills],
+  late: Latecomers,
+) {
+  require are_alike(needs, crew, other_needs, others)
+  claim can_fill(needs, crew + late.crew) == can_fill(other_needs, others + late.crew)
+}
+
+// A newcomer takes the place that the plan frees. Without them, the helpers are too few for that.
+proof fn room_means_short(
+  needs: [Int],
+  crew: [Skills],
+  less: [Int],
+  helpers: [Skills],
+  plan: Plan,
+  role: Int,
+) {
+  require is_well_formed(needs, crew), is_valid(needs, crew, plan.rota)
+  require 0 <= role < needs.size, heads(plan.rota, role) < needs[role]
+  require are_alike(less, helpers, needs, crew), less.size == needs.size
+  require needs.sum() - less.sum() + helpers.size <= places_filled(plan.rota)
+  claim lacks(needs, crew, role)
+
+  empty = Places { count: needs.sum() - places_filled(plan.rota) - 1 }
+  extra = stand_ins(needs.size, empty.count)
+  leaves_a_place(needs, crew, plan.rota, role)
+  stand_ins_finish(needs, crew + [[role]], plan.rota + [role], empty.count)
+  fill_the_same(less, helpers, needs, crew, Latecomers { crew: extra })
+  if can_fill(less, helpers + extra) { takes_a_person_for_each_place(less, helpers + extra) }
+  prove not fills_all_but(needs, crew, empty.count)
+}
+
+// The roles that are kept are just those that are short.
+proof fn keeps_the_short_roles(
+  needs: [Int],
+  crew: [Skills],
+  rota: [Int?],
+  is_short: [Bool],
+  less: [Int],
+  helpers: [Skills],
+) {
+  require is_well_formed(needs, crew), are_short_roles(needs, crew, rota, is_short)
+  require is_narrowed(needs, less, is_short),
+    every role, flag in is_short { flag or less[role] == 0 }
+  require are_alike(less, helpers, needs, crew), helpers.size == useful_crew(crew, is_short).size
+  claim every role, need in less { (need > 0) == lacks(less, helpers, role) }
+
+  places_every_helper(needs, crew, rota, is_short, less)
+  prove every role, need in less { (need > 0) == lacks(less, helpers, role) } by {
+    lack_the_same(less, helpers, needs, crew, [], role)
+    if need <= 0 { lacks_only_what_it_needs(less, helpers, role) }
+    prove every plan: Plan {
+      if makes_room(needs, crew, rota, plan, role) { lacks(needs, crew, role) }
+    } by {
+      room_means_short(needs, crew, less, helpers, plan, role)
+    }
+  }
+}
+
+// Before anyone arrives, each role that takes someone is short.
+proof fn starts_short(needs: [Int]) {
+  require every need in needs { need >= 0 }
+  claim every role, need in needs { (need > 0) == lacks(needs, [], role) }
+
+  prove every role, need in needs { (need > 0) == lacks(needs, [], role) } by {
+    if need > 0 {
+      room_means_short(needs, [], needs, [], Plan { rota: [] }, role)
+    } else {
+      lacks_only_what_it_needs(needs, [], role)
+    }
+  }
+}
