@@ -4,8 +4,8 @@
 // one where they don't. Turnouts that can only go on in the same way are merged, so there are
 // usually far fewer than two to the power of the team's size.
 import big { Integer }
-import ./rota { Skills, can_fill }
-import ./shortfall { Latecomers, Shortfall, are_alike }
+import ./rota { Skills, can_fill, lacks }
+import ./shortfall { Latecomers, Shortfall, are_alike, lack_the_same }
 import ./team { Person, Team }
 
 part proofs/forecast
@@ -19,8 +19,24 @@ pub spec fn all_cases(people: [Person]) -> Int {
 }
 
 // In how many of those cases the shift opens.
-pub spec fn covered_cases(team: Team, invited: Int?) -> Int {
-  cases_from(team.people, invited, 0, team.roles.map(role => role.need), [], [])
+pub spec fn covered_cases(team: Team, invited: Int?) -> Int { cases_of(team, invited, :opens) }
+
+// In how many of them one more person with this skill would fill one more place.
+pub spec fn short_cases(team: Team, invited: Int?, role: Int) -> Int {
+  cases_of(team, invited, :short_of(role))
+}
+
+spec type Outcome = opens | short_of(Int)
+
+spec fn happens(outcome: Outcome, needs: [Int], crew: [Skills]) -> Bool {
+  match outcome {
+    :opens => can_fill(needs, crew)
+    :short_of(role) => lacks(needs, crew, role)
+  }
+}
+
+spec fn cases_of(team: Team, invited: Int?, outcome: Outcome) -> Int {
+  cases_from(team.people, invited, outcome, 0, team.roles.map(role => role.need), [], [])
 }
 
 // Counts them by trying both outcomes for everyone from `at` on, with nothing merged. Of those
@@ -28,6 +44,7 @@ pub spec fn covered_cases(team: Team, invited: Int?) -> Int {
 spec fn cases_from(
   people: [Person],
   invited: Int?,
+  outcome: Outcome,
   at: Int,
   needs: [Int],
   crew: [Skills],
@@ -35,10 +52,10 @@ spec fn cases_from(
 ) -> Int {
   decreases people.size - at
 
-  person = people.get(at) else return if can_fill(needs, crew) { 1 } else { 0 }
+  person = people.get(at) else return if happens(outcome, needs, crew) { 1 } else { 0 }
   comes = cases_present(person, invited == at, absent)
-  if_present = cases_from(people, invited, at + 1, needs, crew + [person.skills], absent)
-  if_absent = cases_from(people, invited, at + 1, needs, crew, absent + [at])
+  if_present = cases_from(people, invited, outcome, at + 1, needs, crew + [person.skills], absent)
+  if_absent = cases_from(people, invited, outcome, at + 1, needs, crew, absent + [at])
   comes * if_present + (person.attendance.out_of - comes) * if_absent
 }
 
@@ -77,6 +94,10 @@ pub fn Forecast.of(team: Team, invited: Int?) -> Forecast {
   claim result.covered.value() == covered_cases(team, invited)
   claim result.total.value() == all_cases(team.people)
 
+  // So is the chance of each shortage.
+  claim result.short.size == team.roles.size
+  claim every role, weight in result.short { weight.value() == short_cases(team, invited, role) }
+
   // There's always an answer, given the time and the memory.
   claim never panics except ["deep recursion"]
   claim terminates
@@ -86,22 +107,26 @@ pub fn Forecast.of(team: Team, invited: Int?) -> Forecast {
   for at, person in team.people {
     invariant total.value() == all_cases(team.people[..at])
       and total_weight(weights) == total.value()
-    invariant covered_weight(team.people, invited, at, weights) == covered_cases(team, invited)
+    invariant every outcome: Outcome {
+      outcome_weight(team.people, invited, outcome, at, weights) == cases_of(team, invited, outcome)
+    }
+
     invariant none_is_negative(weights) and have_every_role(team, weights)
 
     weights = weigh_person(team, invited, at, weights)
     total = total.mul_int(person.attendance.out_of)
   }
 
+  spec end = team.people.size
   var covered = Integer.from_int(0), uncovered = Integer.from_int(0)
   for turnout, weight in weights {
     invariant covered.value() + uncovered.value() + weight_of(_rest.entry_list()) == total.value()
     invariant covered.value()
-        + covered_weight_of(team.people, invited, team.people.size, _rest.entry_list())
+        + outcome_weight_of(team.people, invited, :opens, end, _rest.entry_list())
       == covered_cases(team, invited)
     invariant covered.value() >= 0 and uncovered.value() >= 0
 
-    proof final_prospects(team.people, invited, turnout)
+    proof final_prospects(team.people, invited, :opens, turnout)
     if turnout.shortfall.is_covered() {
       covered = covered.add(weight)
     } else {
@@ -110,6 +135,10 @@ pub fn Forecast.of(team: Team, invited: Int?) -> Forecast {
   }
 
   short = List.filled_by(team.roles.size, role => weight_short_of(weights, role))
+  prove every role, weight in short { weight.value() == short_cases(team, invited, role) } by {
+    final_shortage(team.people, invited, weights.entry_list(), role)
+  }
+
   Forecast { total, covered, uncovered, short }
 }
 
@@ -119,17 +148,25 @@ fn weigh_person(team: Team, invited: Int?, at: Int, weights: Weights) -> Weights
   proved require have_every_role(team, weights)
   claim have_every_role(team, result)
   claim total_weight(result) == total_weight(weights) * team.people[at].attendance.out_of
-  claim covered_weight(team.people, invited, at + 1, result)
-    == covered_weight(team.people, invited, at, weights)
+  claim every outcome: Outcome {
+    outcome_weight(team.people, invited, outcome, at + 1, result)
+      == outcome_weight(team.people, invited, outcome, at, weights)
+  }
+
   claim if none_is_negative(weights) { none_is_negative(result) }
 
   var next = Weights()
   for turnout, weight in weights {
     invariant total_weight(next)
       == (total_weight(weights) - weight_of(_rest.entry_list())) * team.people[at].attendance.out_of
-    invariant covered_weight(team.people, invited, at + 1, next)
-        + covered_weight_of(team.people, invited, at, _rest.entry_list())
-      == covered_weight(team.people, invited, at, weights)
+    invariant every outcome: Outcome {
+      outcome_weight(team.people, invited, outcome, at + 1, next)
+          + outcome_weight_of(team.people, invited, outcome, at, _rest.entry_list())
+        == outcome_weight(team.people, invited, outcome, at, weights)
+    }
+
+    invariant have_every_role(team, next)
+      and if none_is_negative(weights) { none_is_negative(next) }
 
     split(team, invited, at, turnout, weight, edit next)
   }
@@ -150,22 +187,32 @@ fn split(
   claim have_every_role(team, next)
   claim total_weight(next)
     == total_weight(old next) + weight.value() * team.people[at].attendance.out_of
-  claim covered_weight(team.people, invited, at + 1, next)
-    == covered_weight(team.people, invited, at + 1, old next)
-      + weight.value() * prospects(team.people, invited, at, turnout)
+  claim every outcome: Outcome {
+    outcome_weight(team.people, invited, outcome, at + 1, next)
+      == outcome_weight(team.people, invited, outcome, at + 1, old next)
+        + weight.value() * prospects(team.people, invited, outcome, at, turnout)
+  } by {
+    prospects_split(team.people, invited, outcome, at, turnout)
+  }
+
   claim if none_is_negative(old next) and weight.value() >= 0 { none_is_negative(next) }
 
   person = team.people[at]
   comes = ways_to_come(person, invited == at, turnout.absent_rides)
   stays_away = person.attendance.out_of - comes
-  proof prospects_split(team.people, invited, at, turnout)
   if comes > 0 {
     present = Turnout {
       shortfall: turnout.shortfall.joined_by(person.skills),
       absent_rides: still_missed(team.people, at + 1, turnout.absent_rides),
     }
 
-    proof present_is_kept(team.people, invited, at, turnout, present)
+    prove every outcome: Outcome {
+      prospects(team.people, invited, outcome, at + 1, present)
+        == prospects_if_present(team.people, invited, outcome, at, turnout)
+    } by {
+      present_is_kept(team.people, invited, outcome, at, turnout, present)
+    }
+
     add_weight(edit next, present, weight.mul_int(comes))
   }
 
@@ -175,7 +222,13 @@ fn split(
       absent_rides: still_missed(team.people, at + 1, turnout.absent_rides + [at]),
     }
 
-    proof absent_is_kept(team.people, invited, at, turnout, absent)
+    prove every outcome: Outcome {
+      prospects(team.people, invited, outcome, at + 1, absent)
+        == prospects_if_absent(team.people, invited, outcome, at, turnout)
+    } by {
+      absent_is_kept(team.people, invited, outcome, at, turnout, absent)
+    }
+
     add_weight(edit next, absent, weight.mul_int(stays_away))
   }
 }
@@ -201,9 +254,11 @@ fn add_weight(edit weights: Weights, turnout: Turnout, weight: Integer) {
   claim every people: List<Person> {
     every invited: Int? {
       every at: Int {
-        covered_weight(people, invited, at, weights)
-          == covered_weight(people, invited, at, old weights)
-            + weight.value() * prospects(people, invited, at, turnout)
+        every outcome: Outcome {
+          outcome_weight(people, invited, outcome, at, weights)
+            == outcome_weight(people, invited, outcome, at, old weights)
+              + weight.value() * prospects(people, invited, outcome, at, turnout)
+        }
       }
     }
   }
@@ -220,10 +275,14 @@ fn add_weight(edit weights: Weights, turnout: Turnout, weight: Integer) {
 
 fn weight_short_of(weights: Weights, role: Int) -> Integer {
   proved require every turnout, _ in weights { 0 <= role < turnout.shortfall.needs.size }
+  claim result.value() == weight_lacking(weights.entry_list(), role)
   claim never panics
 
   var sum = Integer.from_int(0)
   for turnout, weight in weights {
+    invariant sum.value() + weight_lacking(_rest.entry_list(), role)
+      == weight_lacking(weights.entry_list(), role)
+
     if turnout.shortfall.is_short_of(role) { sum = sum.add(weight) }
   }
 

@@ -1,6 +1,6 @@
 // Works out which reserve to invite.
 import big { Integer }
-import ./forecast { Forecast, all_cases, covered_cases }
+import ./forecast { Forecast, all_cases, covered_cases, short_cases }
 import ./team { Team }
 
 // The weight of the covered turnouts if the person at this position is invited. Every forecast for
@@ -35,6 +35,11 @@ spec fn is_best_before(team: Team, best: Invitation?, end: Int) -> Bool {
 pub fn Advice.of(team: Team) -> Advice {
   claim result.without_reserve.covered.value() == covered_cases(team, none)
   claim result.without_reserve.total.value() == all_cases(team.people)
+  claim result.without_reserve.short.size == team.roles.size
+  claim every role, weight in result.without_reserve.short {
+    weight.value() == short_cases(team, none, role)
+  }
+
   claim every invitation in result.invitations { is_exact(team, invitation) }
 
   // The suggested reserve raises the exact chance, and at least as much as any other.

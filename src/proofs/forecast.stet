@@ -15,26 +15,39 @@ spec fn have_every_role(team: Team, weights: Weights) -> Bool {
   every turnout, _ in weights { turnout.shortfall.needs.size == team.roles.size }
 }
 
-// In how many cases of the people from `at` on this turnout ends up covered.
-spec fn prospects(people: [Person], invited: Int?, at: Int, turnout: Turnout) -> Int {
-  opaque
-  shortfall = turnout.shortfall
-  cases_from(people, invited, at, shortfall.needs, shortfall.helpers, turnout.absent_rides)
-}
-
-// In how many of the whole team's cases these turnouts end up covered. Weighing a person never
-// changes it.
-spec fn covered_weight(people: [Person], invited: Int?, at: Int, weights: Weights) -> Int {
-  covered_weight_of(people, invited, at, weights.entry_list())
-}
-
-spec fn covered_weight_of(
+// In how many cases of the people from `at` on this turnout has the outcome.
+spec fn prospects(
   people: [Person],
   invited: Int?,
+  outcome: Outcome,
+  at: Int,
+  turnout: Turnout,
+) -> Int {
+  opaque
+  shortfall = turnout.shortfall
+  cases_from(people, invited, outcome, at, shortfall.needs, shortfall.helpers, turnout.absent_rides)
+}
+
+// In how many of the whole team's cases these turnouts have the outcome. Weighing a person never
+// changes it.
+spec fn outcome_weight(
+  people: [Person],
+  invited: Int?,
+  outcome: Outcome,
+  at: Int,
+  weights: Weights,
+) -> Int {
+  outcome_weight_of(people, invited, outcome, at, weights.entry_list())
+}
+
+spec fn outcome_weight_of(
+  people: [Person],
+  invited: Int?,
+  outcome: Outcome,
   at: Int,
   entries: [MapEntry<Turnout, Integer>],
 ) -> Int {
-  entries.sum(entry => entry.value.value() * prospects(people, invited, at, entry.key))
+  entries.sum(entry => entry.value.value() * prospects(people, invited, outcome, at, entry.key))
 }
 
 // Everyone from `at` on finds their ride absent in both lists, or in neither.
@@ -48,6 +61,7 @@ spec fn strand_the_same(people: [Person], at: Int, absent: [Int], other: [Int]) 
 proof fn same_prospects(
   people: [Person],
   invited: Int?,
+  outcome: Outcome,
   at: Int,
   needs: [Int],
   crew: [Skills],
@@ -57,10 +71,10 @@ proof fn same_prospects(
   other_absent: [Int],
   late: Latecomers,
 ) {
-  require at >= 0, are_alike(needs, crew, other_needs, others)
+  require at >= 0, are_alike(needs, crew, other_needs, others), needs.size == other_needs.size
   require strand_the_same(people, at, absent, other_absent)
-  claim cases_from(people, invited, at, needs, crew + late.crew, absent)
-    == cases_from(people, invited, at, other_needs, others + late.crew, other_absent)
+  claim cases_from(people, invited, outcome, at, needs, crew + late.crew, absent)
+    == cases_from(people, invited, outcome, at, other_needs, others + late.crew, other_absent)
   decreases people.size - at
 
   if people.get(at) is some(person) {
@@ -68,6 +82,7 @@ proof fn same_prospects(
     same_prospects(
       people,
       invited,
+      outcome,
       at + 1,
       needs,
       crew,
@@ -80,6 +95,7 @@ proof fn same_prospects(
     same_prospects(
       people,
       invited,
+      outcome,
       at + 1,
       needs,
       crew,
@@ -89,22 +105,34 @@ proof fn same_prospects(
       other_absent + [at],
       late,
     )
+  } else if outcome is :short_of(role) {
+    lack_the_same(needs, crew, other_needs, others, late.crew, role)
   }
 }
 
-proof fn present_is_kept(people: [Person], invited: Int?, at: Int, was: Turnout, now: Turnout) {
+proof fn present_is_kept(
+  people: [Person],
+  invited: Int?,
+  outcome: Outcome,
+  at: Int,
+  was: Turnout,
+  now: Turnout,
+) {
   require 0 <= at < people.size, strand_the_same(people, at + 1, now.absent_rides, was.absent_rides)
+  require now.shortfall.needs.size == was.shortfall.needs.size
   require are_alike(
     now.shortfall.needs,
     now.shortfall.helpers,
     was.shortfall.needs,
     was.shortfall.helpers + [people[at].skills],
   )
-  claim prospects(people, invited, at + 1, now) == prospects_if_present(people, invited, at, was)
+  claim prospects(people, invited, outcome, at + 1, now)
+    == prospects_if_present(people, invited, outcome, at, was)
 
   same_prospects(
     people,
     invited,
+    outcome,
     at + 1,
     now.shortfall.needs,
     now.shortfall.helpers,
@@ -116,15 +144,24 @@ proof fn present_is_kept(people: [Person], invited: Int?, at: Int, was: Turnout,
   )
 }
 
-proof fn absent_is_kept(people: [Person], invited: Int?, at: Int, was: Turnout, now: Turnout) {
+proof fn absent_is_kept(
+  people: [Person],
+  invited: Int?,
+  outcome: Outcome,
+  at: Int,
+  was: Turnout,
+  now: Turnout,
+) {
   require 0 <= at < people.size,
     strand_the_same(people, at + 1, now.absent_rides, was.absent_rides + [at])
   require now.shortfall == was.shortfall
-  claim prospects(people, invited, at + 1, now) == prospects_if_absent(people, invited, at, was)
+  claim prospects(people, invited, outcome, at + 1, now)
+    == prospects_if_absent(people, invited, outcome, at, was)
 
   same_prospects(
     people,
     invited,
+    outcome,
     at + 1,
     now.shortfall.needs,
     now.shortfall.helpers,
@@ -136,33 +173,61 @@ proof fn absent_is_kept(people: [Person], invited: Int?, at: Int, was: Turnout, 
   )
 }
 
-proof fn prospects_split(people: [Person], invited: Int?, at: Int, turnout: Turnout) {
+proof fn prospects_split(
+  people: [Person],
+  invited: Int?,
+  outcome: Outcome,
+  at: Int,
+  turnout: Turnout,
+) {
   require 0 <= at < people.size
 
   spec comes = cases_present(people[at], invited == at, turnout.absent_rides)
-  claim prospects(people, invited, at, turnout)
-    == comes * prospects_if_present(people, invited, at, turnout)
-      + (people[at].attendance.out_of - comes) * prospects_if_absent(people, invited, at, turnout)
+  claim prospects(people, invited, outcome, at, turnout)
+    == comes * prospects_if_present(people, invited, outcome, at, turnout)
+      + (people[at].attendance.out_of - comes) * prospects_if_absent(
+        people, invited, outcome, at, turnout,
+      )
 }
 
-spec fn prospects_if_present(people: [Person], invited: Int?, at: Int, turnout: Turnout) -> Int {
+spec fn prospects_if_present(
+  people: [Person],
+  invited: Int?,
+  outcome: Outcome,
+  at: Int,
+  turnout: Turnout,
+) -> Int {
   opaque
 
   require 0 <= at < people.size
 
   crew = turnout.shortfall.helpers + [people[at].skills]
-  cases_from(people, invited, at + 1, turnout.shortfall.needs, crew, turnout.absent_rides)
+  cases_from(people, invited, outcome, at + 1, turnout.shortfall.needs, crew, turnout.absent_rides)
 }
 
-spec fn prospects_if_absent(people: [Person], invited: Int?, at: Int, turnout: Turnout) -> Int {
+spec fn prospects_if_absent(
+  people: [Person],
+  invited: Int?,
+  outcome: Outcome,
+  at: Int,
+  turnout: Turnout,
+) -> Int {
   opaque
   absent = turnout.absent_rides + [at]
-  cases_from(people, invited, at + 1, turnout.shortfall.needs, turnout.shortfall.helpers, absent)
+  cases_from(
+    people,
+    invited,
+    outcome,
+    at + 1,
+    turnout.shortfall.needs,
+    turnout.shortfall.helpers,
+    absent,
+  )
 }
 
-proof fn final_prospects(people: [Person], invited: Int?, turnout: Turnout) {
-  claim prospects(people, invited, people.size, turnout)
-    == if can_fill(turnout.shortfall.needs, turnout.shortfall.helpers) { 1 } else { 0 }
+proof fn final_prospects(people: [Person], invited: Int?, outcome: Outcome, turnout: Turnout) {
+  claim prospects(people, invited, outcome, people.size, turnout)
+    == if happens(outcome, turnout.shortfall.needs, turnout.shortfall.helpers) { 1 } else { 0 }
 }
 
 proof fn adds_to_every_count(
@@ -176,9 +241,11 @@ proof fn adds_to_every_count(
   claim every people: List<Person> {
     every invited: Int? {
       every at: Int {
-        covered_weight_of(people, invited, at, map_with_entry(entries, turnout, sum))
-          == covered_weight_of(people, invited, at, entries)
-            + extra * prospects(people, invited, at, turnout)
+        every outcome: Outcome {
+          outcome_weight_of(people, invited, outcome, at, map_with_entry(entries, turnout, sum))
+            == outcome_weight_of(people, invited, outcome, at, entries)
+              + extra * prospects(people, invited, outcome, at, turnout)
+        }
       }
     }
   } by {
@@ -186,7 +253,31 @@ proof fn adds_to_every_count(
       entries,
       turnout,
       sum,
-      entry => entry.value.value() * prospects(people, invited, at, entry.key),
+      entry => entry.value.value() * prospects(people, invited, outcome, at, entry.key),
     )
+  }
+}
+
+spec fn weight_lacking(entries: [MapEntry<Turnout, Integer>], role: Int) -> Int {
+  entries.sum(entry => if lacks(entry.key.shortfall.needs, entry.key.shortfall.helpers, role) {
+    entry.value.value()
+  } else {
+    0
+  })
+}
+
+proof fn final_shortage(
+  people: [Person],
+  invited: Int?,
+  entries: [MapEntry<Turnout, Integer>],
+  role: Int,
+) {
+  claim weight_lacking(entries, role)
+    == outcome_weight_of(people, invited, :short_of(role), people.size, entries)
+  decreases entries.size
+
+  if entries.last() is some(entry) {
+    final_prospects(people, invited, :short_of(role), entry.key)
+    final_shortage(people, invited, entries[..entries.size - 1], role)
   }
 }
