@@ -5,7 +5,7 @@
 // usually far fewer than two to the power of the team's size.
 import big { Integer }
 import ./rota { Skills, can_fill, lacks }
-import ./shortfall { Latecomers, Shortfall, are_alike, lack_the_same }
+import ./shortfall { Latecomers, Shortfall, are_alike, closed_just_if_short, lack_the_same }
 import ./team { Person, Team }
 
 part proofs/forecast
@@ -79,6 +79,11 @@ pub type Forecast {
   // The covered and uncovered chances total one, and neither is negative.
   claim @covered.value() + @uncovered.value() == @total.value() and @total.value() > 0
   claim @covered.value() >= 0 and @uncovered.value() >= 0
+  // No skill is blamed for more closures than there are, and closures never go unexplained.
+  claim every weight in @short { 0 <= weight.value() <= @uncovered.value() }
+  claim if @uncovered.value() > 0 {
+    any weight in @short { weight.value() > 0 }
+  }
 
 // All that matters about the people who have been weighed so far.
 type Turnout {
@@ -125,6 +130,8 @@ pub fn Forecast.of(team: Team, invited: Int?) -> Forecast {
         + outcome_weight_of(team.people, invited, :opens, end, _rest.entry_list())
       == covered_cases(team, invited)
     invariant covered.value() >= 0 and uncovered.value() >= 0
+    invariant uncovered.value() + weight_closed(_rest.entry_list())
+      == weight_closed(weights.entry_list())
 
     proof final_prospects(team.people, invited, :opens, turnout)
     if turnout.shortfall.is_covered() {
@@ -137,6 +144,11 @@ pub fn Forecast.of(team: Team, invited: Int?) -> Forecast {
   short = List.filled_by(team.roles.size, role => weight_short_of(weights, role))
   prove every role, weight in short { weight.value() == short_cases(team, invited, role) } by {
     final_shortage(team.people, invited, weights.entry_list(), role)
+  }
+
+  proof closures_are_shortages(weights.entry_list(), team.roles.size)
+  prove every role in 0..team.roles.size {
+    short[role].value() == weight_lacking(weights.entry_list(), role)
   }
 
   Forecast { total, covered, uncovered, short }

@@ -45,6 +45,9 @@ pub fn Advice.of(team: Team) -> Advice {
   // The suggested reserve raises the exact chance, and at least as much as any other.
   claim is_best_before(team, result.best, team.people.size)
 
+  claim never panics except ["deep recursion"]
+  claim terminates
+
   without_reserve = Forecast.of(team, none)
   var invitations = List<Invitation>(), best: Invitation? = none
   for reserve, person in team.people {

@@ -9,7 +9,8 @@ import ./rota {
 }
 import ./rota { makes_room, places_filled, leaves_a_place }
 import ./rota {
-  Places, fills_all_but, lacks, lacks_only_what_it_needs, stand_ins, stand_ins_finish,
+  Places, fills_all_but, fills_nothing, lacks, lacks_only_what_it_needs, stand_ins,
+  stand_ins_finish,
 }
 import ./rota { order_is_ignored, takes_a_person_for_each_place }
 

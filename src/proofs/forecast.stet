@@ -281,3 +281,29 @@ proof fn final_shortage(
     final_shortage(people, invited, entries[..entries.size - 1], role)
   }
 }
+
+spec fn weight_closed(entries: [MapEntry<Turnout, Integer>]) -> Int {
+  entries.sum(entry => if can_fill(entry.key.shortfall.needs, entry.key.shortfall.helpers) {
+    0
+  } else {
+    entry.value.value()
+  })
+}
+
+proof fn closures_are_shortages(entries: [MapEntry<Turnout, Integer>], role_count: Int) {
+  require every entry in entries {
+    entry.value.value() >= 0 and entry.key.shortfall.needs.size == role_count
+  }
+
+  claim every role in 0..role_count { 0 <= weight_lacking(entries, role) <= weight_closed(entries) }
+  claim if weight_closed(entries) > 0 {
+    any role in 0..role_count { weight_lacking(entries, role) > 0 }
+  }
+
+  decreases entries.size
+
+  if entries.last() is some(entry) {
+    closed_just_if_short(entry.key.shortfall)
+    closures_are_shortages(entries[..entries.size - 1], role_count)
+  }
+}

@@ -303,3 +303,13 @@ proof fn starts_short(needs: [Int]) {
     }
   }
 }
+
+// A turnout fails to cover the shift just when it's short of some role.
+pub proof fn closed_just_if_short(shortfall: Shortfall) {
+  spec needs = shortfall.needs
+  claim can_fill(needs, shortfall.helpers)
+    == every role in 0..needs.size { not lacks(needs, shortfall.helpers, role) }
+
+  if can_fill(needs, shortfall.helpers) { takes_a_person_for_each_place(needs, shortfall.helpers) }
+  if needs.all(need => need <= 0) { fills_nothing(needs, shortfall.helpers) }
+}
