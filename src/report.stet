@@ -3,7 +3,7 @@ import printf { replace_control_chars }
 import unicode { format_table }
 import ./chance { fraction, percentage }
 import ./forecast { Forecast }
-import ./reserves { Advice, ranks_above }
+import ./reserves { Advice }
 import ./team { Team }
 
 const what_short_means = """
@@ -50,12 +50,9 @@ fn suggestion(team: Team, advice: Advice) -> Text {
   if advice.invitations.is_empty() { return "The roster lists no reserves.\n" }
   best = advice.best else return "No single reserve would raise the chance of opening.\n"
 
-  var ranked = copy advice.invitations
-  ranked.sort_with((a, b) => ranks_above(team, a, b))
-
   Forecast { total, covered: before, .. } = advice.without_reserve
   var rows: List<List<Text>> = [["If you invite", "Gain", "Chance of opening"]]
-  for invitation in ranked {
+  for invitation in advice.invitations {
     rows.push([
       team.people[invitation.reserve].name,
       percentage(invitation.covered.sub(before), total),
