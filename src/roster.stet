@@ -98,11 +98,43 @@ fn look_up(listing: Listing, line: Int, role_at: Positions, person_at: Positions
   Person { name, line, is_reserve, attendance, skills, ride }
 }
 
+// For each position in a new list, where that person was in the old one.
+spec data Origins { of: List<Int> }
+
+// Everyone is there once, as they were, and rides with the same person.
+spec fn is_reordering(before: [Person], after: [Person], origins: [Int]) -> Bool {
+  (every was in 0..before.size { origins.count_of(was) == 1 }) and are_moved(before, after, origins)
+}
+
+spec fn are_moved(before: [Person], after: [Person], origins: [Int]) -> Bool {
+  origins.size == after.size and every at, person in after {
+    before.get(origins[at]) is some(original)
+      and person == Person { ..original, ride: person.ride }
+      and match person.ride {
+        none => original.ride is none
+        some(ride) => 0 <= ride < at and original.ride == origins[ride]
+      }
+  }
+}
+
 // Puts each ride's passengers straight after them, and renumbers the rides to match. Keeping a car
 // together means that a forecast only has to remember one car's absences at a time.
 fn with_rides_first(people: [Person]) -> List<Person> {
+  claim if succeeds {
+    any origins: Origins { is_reordering(people, result, origins.of) }
+  }
+
   var passengers = List.filled(people.size, List<Int>()), waiting = List<Int>()
   for at, person in reverse people {
+    invariant passengers.size == people.size
+    invariant every was, each in people {
+      waiting.count_of(was) == Int(was >= at and each.ride is none)
+    }
+
+    invariant every ride, car in passengers {
+      every was, each in people { car.count_of(was) == Int(was >= at and each.ride == ride) }
+    }
+
     if person.ride is some(ride) { passengers[ride].push(at) } else { waiting.push(at) }
   }
 
@@ -110,9 +142,21 @@ fn with_rides_first(people: [Person]) -> List<Person> {
   waiting.sort_by(at => -people[at].skills.size)
 
   var ordered = List<Person>(), moved_to = Map<Int, Int>()
+  spec var origins = Origins { of: [] }
   while waiting.pop() is some(at) {
+    invariant are_moved(people, ordered, origins.of)
+    invariant every was, now in moved_to { origins.of.get(now) == was }
+    invariant every was in 0..people.size { origins.of.count_of(was) == Int(moved_to.has(was)) }
+
+    // Someone is waiting or placed just if they have no ride, or their ride has been placed.
+    invariant every was, each in people {
+      waiting.count_of(was) + Int(moved_to.has(was))
+        == Int(each.ride is none or (each.ride is some(ride) and moved_to.has(ride)))
+    }
+
     moved_to[at] = ordered.size
     ordered.push(Person { ..people[at], ride: people[at].ride.map(ride => moved_to[ride]) })
+    spec origins = Origins { of: origins.of + [at] }
     waiting.extend(passengers[at])
   }
 
@@ -120,5 +164,6 @@ fn with_rides_first(people: [Person]) -> List<Person> {
     if not moved_to.has(at) { fail Error.at_line(person.line, :circular_rides) }
   }
 
+  prove is_reordering(people, ordered, origins.of)
   ordered
 }
