@@ -292,9 +292,6 @@ fn weight_short_of(weights: Weights, role: Int) -> Integer {
 
   var sum = Integer.from_int(0)
   for turnout, weight in weights {
-    invariant sum.value() + weight_lacking(_rest.entry_list(), role)
-      == weight_lacking(weights.entry_list(), role)
-
     if turnout.shortfall.is_short_of(role) { sum = sum.add(weight) }
   }
 

@@ -75,7 +75,6 @@ pub fn Advice.of(team: Team) -> Advice {
   without_reserve = Forecast.of(team, none)
   unranked = invite_each(team)
   invitations = ranked(unranked)
-  proof order_keeps_the_list(team, unranked, invitations)
   proof top_is_highest(team, invitations)
   best = top_if_helpful(invitations, without_reserve.covered)
   Advice { without_reserve, invitations, best }
@@ -86,8 +85,6 @@ fn invite_each(team: Team) -> List<Invitation> {
 
   var invitations = List<Invitation>()
   for reserve, person in team.people {
-    invariant lists_reserves_before(team, invitations, reserve)
-
     if person.is_reserve {
       covered = Forecast.of(team, reserve).covered
       invitations.push(Invitation { reserve, line: person.line, covered })
@@ -128,11 +125,4 @@ proof fn top_is_highest(team: Team, invitations: [Invitation]) {
   } by {
     count_range(invitations, each => each.reserve == at)
   }
-}
-
-proof fn order_keeps_the_list(team: Team, before: [Invitation], after: [Invitation]) {
-  require lists_reserves_before(team, before, team.people.size), is_permutation(after, before)
-  claim lists_reserves_before(team, after, team.people.size)
-
-  permutation_all(after, before, each => is_exact(team, each))
 }

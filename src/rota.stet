@@ -148,8 +148,9 @@ pub fn fullest_rota(needs: [Int], crew: [Skills]) -> Rota {
   var tried = List.filled(needs.size, false)
   spec var jam = Group { flags: tried }
   for person in 0..crew.size {
-    invariant is_valid(needs, crew, rota) and tried.size == needs.size
     invariant every later in person..crew.size { rota[later] is none }
+
+    // The roles that a failed search tried stay jammed, so nobody needs a second search.
     invariant is_jammed(needs, crew, rota, jam.flags)
     invariant shuts_out(crew, rota, jam.flags, person)
 
@@ -195,7 +196,6 @@ fn find_place(
       invariant has_grown(old tried, tried) and tried[role]
       invariant tried.count(was_tried => not was_tried)
         < (old tried).count(was_tried => not was_tried)
-      invariant are_in(tried, crew[person][..at])
       invariant if has_room { has_made_room(needs, crew, role, old tried, old rota, rota) }
       invariant if has_room {
         avoids_jams(needs, crew, old rota, rota) and is_in_no_jam(needs, crew, old rota, role)
@@ -241,6 +241,7 @@ pub fn short_roles(needs: [Int], crew: [Skills], rota: [Int?]) -> List<Bool> {
   var has_spread = true
   spec var plans = range_list(0, needs.size).map(_ => Plan { rota })
   while has_spread {
+    // Each role that's marked so far has a plan that makes room in it.
     invariant are_explained(needs, crew, rota, is_short, plans)
     invariant if not has_spread {
       every person, taken in rota { stays_put(crew[person], taken, is_short) }
@@ -248,11 +249,8 @@ pub fn short_roles(needs: [Int], crew: [Skills], rota: [Int?]) -> List<Bool> {
 
     decreases is_short.count(flag => not flag) + Int(has_spread)
 
-    spec unmarked = is_short.count(flag => not flag)
     has_spread = false
     for person, taken in rota {
-      invariant are_explained(needs, crew, rota, is_short, plans)
-      invariant is_short.count(flag => not flag) + Int(has_spread) <= unmarked
       invariant if not has_spread {
         every earlier in 0..person { stays_put(crew[earlier], rota[earlier], is_short) }
       }
@@ -265,6 +263,5 @@ pub fn short_roles(needs: [Int], crew: [Skills], rota: [Int?]) -> List<Bool> {
     }
   }
 
-  proof nothing_else_is_short(needs, crew, rota, is_short, plans)
   is_short
 }

@@ -5,14 +5,10 @@
 // same, so that they can be weighed together.
 import ./rota { Skills, can_fill, fullest_rota, head_count, one_less, short_roles }
 import ./rota {
-  Plan, are_roles, are_short_roles, heads, is_in, is_placed_in, is_valid, is_well_formed,
+  Places, Plan, are_roles, are_short_roles, fills_all_but, heads, is_in, is_placed_in, is_valid,
+  is_well_formed, lacks, lacks_only_what_it_needs, leaves_a_place, makes_room, order_is_ignored,
+  places_filled, stand_ins, stand_ins_finish, takes_a_person_for_each_place,
 }
-import ./rota { makes_room, places_filled, leaves_a_place }
-import ./rota {
-  Places, fills_all_but, fills_nothing, lacks, lacks_only_what_it_needs, stand_ins,
-  stand_ins_finish,
-}
-import ./rota { order_is_ignored, takes_a_person_for_each_place }
 
 part proofs/shortfall
 
@@ -64,9 +60,7 @@ pub fn Shortfall.joined_by(self, skills: Skills) -> Shortfall {
   if not settles(@needs, crew, rota, is_short) { panic("the rota doesn't fill the settled roles") }
 
   var helpers = useful_skills(crew, is_short)
-  spec unsorted = helpers
   helpers.sort()
-  proof permutation_all(helpers, unsorted, each => are_roles(each, is_short.size))
   needs = List.filled_by(@needs.size, role => if is_short[role] { @needs[role] } else { 0 })
   proof settling_is_safe(@needs, crew, rota, is_short, needs, helpers)
   proof too_few_helpers(@needs, crew, rota, is_short, needs)

@@ -125,6 +125,7 @@ spec fn is_fair_move(tried: [Bool], from: Int?, to: Int?) -> Bool {
       and not is_placed_in(tried, to))
 }
 
+// The person has gone to an untried role, and no role has lost anyone else.
 spec fn has_moved(
   needs: [Int],
   crew: [Skills],
@@ -147,6 +148,7 @@ spec fn has_moved(
     }
 }
 
+// The role has a free place, and no other role has fewer people than it had.
 spec fn has_made_room(
   needs: [Int],
   crew: [Skills],
@@ -228,18 +230,6 @@ spec fn with_move(
 
   skill = crew[person].first_where(each => is_in(is_short, each)) else return plans
   plans.with_item_at(role, Plan { rota: plans[skill].rota.with_item_at(person, skill) })
-}
-
-proof fn nothing_else_is_short(
-  needs: [Int],
-  crew: [Skills],
-  rota: [Int?],
-  is_short: [Bool],
-  plans: [Plan],
-) {
-  require is_fullest(needs, crew, rota), are_explained(needs, crew, rota, is_short, plans)
-  require every person, taken in rota { stays_put(crew[person], taken, is_short) }
-  claim are_short_roles(needs, crew, rota, is_short)
 }
 
 // A rota with room in one role fills fewer places than there are.

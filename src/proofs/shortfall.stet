@@ -311,5 +311,4 @@ pub proof fn closed_just_if_short(shortfall: Shortfall) {
     == every role in 0..needs.size { not lacks(needs, shortfall.helpers, role) }
 
   if can_fill(needs, shortfall.helpers) { takes_a_person_for_each_place(needs, shortfall.helpers) }
-  if needs.all(need => need <= 0) { fills_nothing(needs, shortfall.helpers) }
 }
