@@ -36,9 +36,36 @@ expect_line ' exactly 549755813889/2199023255552$'
 "$PROGRAM" varied.txt > out
 expect_line '^Chance of opening +<0\.01%  exactly 1/262144$'
 
+# Two such majorities are each short half of the time, and in two thirds of the closures.
+{
+  echo "role cook: 21"
+  echo "role driver: 21"
+  for i in $(seq 41); do echo "volunteer c$i: 50%, cook"; echo "volunteer d$i: 50%, driver"; done
+} | "$PROGRAM" - > out
+expect_line '^Chance of opening +25\.00%  exactly 1/4$'
+expect_line '^cook +50\.00% +66\.67%$'
+expect_line '^driver +50\.00% +66\.67%$'
+
+# When Ann comes, 200 people each have to move along by one role. Without her, every role is short.
+{
+  for i in $(seq 0 200); do echo "role r$i: 1"; done
+  for i in $(seq 200); do echo "volunteer p$i: 100%, r$((i - 1)), r$i"; done
+  echo "volunteer Ann: 70%, r0, rides with p200"
+} | "$PROGRAM" - > out
+expect_line '^Chance of opening +70\.00%  exactly 7/10$'
+[ "$(grep -cE '^r[0-9]+ +30\.00% +100\.00%$' out)" = 201 ]
+
 # A mistake exits with 1, and prints no answer.
 code=0
 echo "role cook: many" | "$PROGRAM" - > out 2> err || code=$?
 [ "$code" = 1 ]
 [ ! -s out ]
 grep -q '^covered: line 1: ' err
+
+# Output that can't be written exits with 3.
+if [ -w /dev/full ]; then
+  code=0
+  "$PROGRAM" majority.txt > /dev/full 2> err || code=$?
+  [ "$code" = 3 ]
+  grep -q '^covered: the output is incomplete: ' err
+fi
