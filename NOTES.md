@@ -10,6 +10,11 @@ SPEC.md is silent on these, so each has a working answer that the owner may want
   would have filled one more place. If the only driver is also the only first aider, both are short.
 - **Who can be a reserve?** Only people whom the roster lists as reserves, and one is invited. A
   reserve may cancel like anyone else.
+- **What about a mistake that leaves a valid roster?** Rule 6 can't catch one, since nothing tells
+  it from what was meant: a wrong number, a skill or a line that's left out, or someone who is
+  listed again under another name (`Ann` and `Anne`, or with a look-alike letter from another
+  alphabet). Printing the team as it was read would help the coordinator to spot them. It isn't
+  printed today.
 
 ## Rules that must always hold
 1. One person never fills two roles at once.
@@ -18,6 +23,7 @@ SPEC.md is silent on these, so each has a working answer that the owner may want
 4. The covered and uncovered chances total one.
 5. The suggested reserve raises the exact chance at least as much as any other.
 6. A mistake in the roster is refused, and never quietly changes the answer.
+7. The chance of each shortage is exact, and is never more than the chance of not opening.
 
 ## Other rules
 - A tie between reserves, or between shortages, goes to whichever the roster lists first.

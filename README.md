@@ -69,19 +69,42 @@ reserve repeats the work. These teams had one to three skills each, chosen at ra
 | 30 | 4 | 6 | 14 | 104 s | 3 GB |
 
 ## What's proved
-For every team, once its roster has been read:
+For every team, of any size, once its roster has been read:
 - The chance of opening is exact, with no reserve or with any one. It equals the chance that you get
   by going through every turnout, where one person never fills two roles at once, and passengers are
   absent whenever their ride is.
 - A turnout with fewer people than places never counts as covered.
 - The covered and uncovered chances total one, and neither is negative.
+- The chance of each shortage is exact. It counts just the turnouts in which one more person with
+  that skill would fill another place.
+- No shortage is likelier than not opening, and if the shift might not open, some skill can be
+  short.
 - The suggested reserve raises the exact chance, and at least as much as any other. If none is
   suggested, then none would raise it.
+- The ranking has each reserve once, from the highest chance down, with ties in the roster's order.
+  The suggested reserve is at its top.
+- Working all of that out ends with an answer, unless memory or the stack runs out. The matching of
+  people to roles is still checked on every call, and is proved to pass.
 
-These rely on the matching of people to roles being right, which is checked on every call. If a
-check failed, the command would stop without an answer. That it never does is only tested.
+One step of reading is proved too. When it puts each ride before their passengers, it keeps everyone
+once, with their own chance, skills and ride.
+
+The proofs stop at the exact numbers, before they're rounded or printed. They say nothing about how
+long the work takes.
+
+## What's checked at run time
+As a team is built, the command checks that each chance is from 0% to 100%, that no role takes fewer
+than 0 people, that each skill is a role, and that each ride comes before their passengers. The
+proofs rely on those. That reading refuses a roster before it could fail one is only tested.
 
 ## What's only tested
-Reading the roster, the chances of each shortage, who wins a tie, and the rounding and printing of
-the answers. The chances, the shortages and the best reserve are also compared with a slow, plain
-model on generated teams.
+- **Reading the roster,** including which spellings are the same name, and refusing mistakes. A
+  sample roster is damaged at every position, and in several places at once. Each copy has to be
+  read, or refused, just as it is by a second, plain reader. NOTES.md lists the mistakes that can't
+  be seen.
+- **Printing the answer:** the rounding, the lowest terms, the gains, the shares of closures and the
+  order of the shortages. On drawn rosters of up to six roles and nine people, with their lines in
+  any order, every printed line is compared with a plain model's.
+
+The proved parts are also compared with plain models, in case a claim says the wrong thing: single
+turnouts of up to 50 people and eight roles, and a few teams of up to 201 whose answers are known.
