@@ -51,6 +51,22 @@ test "a name that's repeated in another spelling is refused" {
   expect parse("role Ann Lee: 1\nrole {again}: 1") fails :at_line(2, :listed_twice(_))
 }
 
+test "someone who is listed again in capitals, or from another keyboard, isn't counted twice" {
+  (first, again) = each(
+    ("Ali", "ALİ"),
+    ("Yıldız", "YILDIZ"),
+    (`Al "Red" Fox`, "Al „Red“ Fox"),
+    ("Ka'iulani", "Kaʻiulani"),
+    ("O`Neil", "O\u{ff40}Neil"),
+    ("Mary-Jo", "Mary﹘Jo"),
+    ("Ann", "Ann\u{fffc}"),
+    ("Ann", "Ann\u{2800}"),
+  )
+  expect parse(
+    "role cook: 2\nvolunteer {first}: 90%, cook\nvolunteer {again}: 90%, cook"
+  ) fails :at_line(3, :listed_twice(_))
+}
+
 test "a skill or a ride is found in another spelling" {
   team = parse("""
     role first aider: 1
