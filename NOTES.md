@@ -35,7 +35,8 @@ SPEC.md is silent on these, so each has a working answer that the owner may want
 - A name can have spaces, but no comma or colon. A comment takes a whole line.
 - Two names are the same if they differ only in case, in the kind or amount of space between words,
   in invisible characters, or in the style of a character (a curly apostrophe or quote, a long dash,
-  a ligature or a full-width letter). Accents count, and so does whether there's a space at all.
+  a ligature or a full-width letter). Accents count, and so does whether there's a space at all. But
+  the dot on an i doesn't, since `YILDIZ` is both `Yıldız` and `Yildiz` in capitals.
 - A name with nothing visible is refused, and so is a role whose name starts with `rides with`.
 - A line ends at LF, CR LF, a lone CR, a vertical tab, a form feed, U+0085, U+2028 or U+2029.
 - A chance needs a `%` or a `/`, since a bare 1 could mean either 1% or certainty.

@@ -8,24 +8,31 @@ pub fn single_spaced(text: Str) -> Text { unicode.words(text).join(" ") }
 // seen, or in the style of a character, such as a curly apostrophe or a full-width letter.
 // Otherwise someone who was listed twice would count as two people.
 pub fn key(name: Str) -> Text {
+  // Styles are taken off first. That turns ´, which people type as an apostrophe, into a space with
+  // an accent.
   var plain = ""
-  for char in name.chars {
+  for char in unicode.nfkd(name).replace(" \u{301}", "'").chars {
     if not is_invisible(char) { plain.push_char(plain_punctuation(char)) }
   }
 
-  unicode.name_key(single_spaced(unicode.nfkc(plain)))
+  // The capital of i is İ in Turkish, where I is the capital of ı, so all four have to be the same.
+  unicode.name_key(single_spaced(plain).replace("ı", "i")).replace("i\u{307}", "i")
 }
 
+// U+FFF9 to U+FFFC mark where pasted text had a note or a picture.
 fn is_invisible(char: Char) -> Bool {
-  not char.is_space() and (unicode.is_default_ignorable(char) or char.is_unsafe_to_print())
+  if char.is_space() { return false }
+  unicode.is_default_ignorable(char) or char.is_unsafe_to_print() or char is '\u{fff9}'..='\u{fffc}'
 }
 
 // Phones and word processors swap these in as people type.
 fn plain_punctuation(char: Char) -> Char {
   match char {
-    '‘' | '’' | 'ʼ' | '`' | '´' => '\''
-    '“' | '”' => '"'
-    '\u{2010}'..='\u{2015}' | '\u{2212}' => '-'
-    else => char
+    '‘' | '’' | '‚' | '‛' | '‹' | '›' | 'ʻ' | 'ʼ' | '′' | '`' => '\''
+    '“' | '”' | '„' | '\u{201f}' | '«' | '»' | '⹂' => '"'
+    '\u{300c}'..='\u{300f}' | '\u{301d}'..='\u{301f}' => '"'  // East Asian quotation marks
+    '\u{2053}' | '\u{2212}' => '-'                            // a swung dash and a minus sign
+    '\u{2800}' => ' '                                         // an empty Braille cell
+    else => if unicode.category(char) is :dash_punctuation { '-' } else { char }
   }
 }
