@@ -43,6 +43,12 @@ test "a mistake is refused, with its line" {
     == "line 2: the rides that this person depends on go round in a circle"
 }
 
+test "a misspelled ride isn't answered by advice to make it a role" {
+  items = each("cook, ride with Ann", "cook rides with Ann")
+  message = refusal("role cook: 1\nvolunteer Ann: 50%\nvolunteer Bo: 90%, {items}")
+  expect message.starts_with("line 3: ") and not message.contains("with Ann: 0")
+}
+
 test "a name that's repeated in another spelling is refused" {
   again = each("Ann  Lee", "Ann\u{a0}Lee", "Ann\tLee", "ann lee\u{200b}", "Ａnn Lee")
   expect parse(
