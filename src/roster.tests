@@ -152,15 +152,31 @@ fn expect_plain_meaning(roster: Str) {
   }
 }
 
-test "after any one slip, a roster is refused or means just what it says" {
-  expect meaning(sample)?.size == 5
+// Each copy of the sample that has one character left out, changed or added.
+fn with_one_slip() -> List<Text> {
+  var copies = List<Text>()
   for at in 0..sample.size {
     (before, after) = (sample[..at], sample[at + 1..])
-    expect_plain_meaning(before)
-    expect_plain_meaning(before + after)
+    copies.push(before + after)
     for char in alphabet.chars {
-      expect_plain_meaning("{before}{char}{after}")
-      expect_plain_meaning("{before}{char}{sample[at..]}")
+      copies.push("{before}{char}{after}")
+      copies.push("{before}{char}{sample[at..]}")
+    }
+  }
+
+  copies
+}
+
+test "after any one slip, a roster is refused or means just what it says" {
+  expect meaning(sample)?.size == 5
+  for at in 0..sample.size { expect_plain_meaning(sample[..at]) }
+  for roster in with_one_slip() { expect_plain_meaning(roster) }
+}
+
+test "no refusal quotes a line that would get a slip accepted" {
+  for roster in with_one_slip() {
+    for quoted in refusal(roster).split('\'') {
+      if quoted.has(':') { expect meaning("{roster}\n{quoted}") is none }
     }
   }
 }
