@@ -18,7 +18,7 @@ pub fn Error.message(self) -> Text {
   reason: Text = match problem {
     :malformed(mistake) => mistake.message
     :listed_twice(name) => "'{name}' is listed twice"
-    :unknown_skill(name) => "no role is called '{name}' (if it isn't needed, add 'role {name}: 0')"
+    :unknown_skill(name) => "'{name}' isn't a role or 'rides with NAME' (check spelling and commas)"
     :unknown_ride(name) => "no volunteer or reserve is called '{name}'"
     :circular_rides => "the rides that this person depends on go round in a circle"
   }

@@ -36,7 +36,7 @@ test "a mistake is refused, with its line" {
   expect refusal("role cook: 1\nrole Cook: 2") == "line 2: 'Cook' is listed twice"
   expect refusal("role a: 1\nvolunteer Bo: 5%\nreserve bo: 5%") == "line 3: 'bo' is listed twice"
   expect refusal("role cook: 1\nvolunteer Bo: 5%, cok")
-    == "line 2: no role is called 'cok' (if it isn't needed, add 'role cok: 0')"
+    == "line 2: 'cok' isn't a role or 'rides with NAME' (check spelling and commas)"
   expect refusal("role cook: 1\nvolunteer Bo: 5%, rides with Al")
     == "line 2: no volunteer or reserve is called 'Al'"
   expect refusal("role cook: 1\nvolunteer Bo: 5%, rides with Bo")
