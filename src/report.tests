@@ -25,3 +25,9 @@ test "it says why no reserve is suggested" {
 test "a name can't send commands to the terminal" {
   expect not report_on("role \u{1b}c: 1\nreserve \u{1b}[2J: 90%, \u{1b}c").contains("\u{1b}")
 }
+
+test "a name with a direction mark is printed as it's read" {
+  (typed, read_as) = each(("דנה\u{200f}", "דנה"), ("\u{202a}Dana\u{202c}", "Dana"))
+  expect report_on("role cook: 1\nreserve {typed}: 90%, cook")
+    .contains("Best reserve to invite: {read_as}\n")
+}
