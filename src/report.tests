@@ -31,3 +31,15 @@ test "a name with a direction mark is printed as it's read" {
   expect report_on("role cook: 1\nreserve {typed}: 90%, cook")
     .contains("Best reserve to invite: {read_as}\n")
 }
+
+fn report_hiding(hidden: Str) -> Text {
+  report_on("role {hidden} c{hidden}ook: 1\nreserve {hidden}Ann {hidden} Lee{hidden}: 90%, cook")
+}
+
+test "no control character or direction mark in a name changes what's printed" {
+  for code in 0..=0xffff {
+    if Char.of(u32(code)) is some(char) and char.is_unsafe_to_print() and not char.is_space() {
+      expect report_hiding("{char}") == report_hiding("")
+    }
+  }
+}
