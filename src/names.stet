@@ -4,6 +4,16 @@ import unicode
 // Has one plain space for each run of any kind of whitespace, and none at the ends.
 pub fn single_spaced(text: Str) -> Text { unicode.words(text).join(" ") }
 
+// Leaves out control characters and direction marks, which could change the rest of the screen.
+pub fn printable(name: Str) -> Text {
+  var kept = ""
+  for char in name.chars {
+    if not char.is_unsafe_to_print() { kept.push_char(char) }
+  }
+
+  single_spaced(kept)
+}
+
 // Two names have the same key if they differ only in case, in spacing, in characters that can't be
 // seen, or in the style of a character, such as a curly apostrophe or a full-width letter.
 // Otherwise someone who was listed twice would count as two people.

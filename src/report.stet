@@ -1,8 +1,8 @@
 // Writes what the command prints.
-import printf { replace_control_chars }
 import unicode { format_table }
 import ./chance { fraction, percentage }
 import ./forecast { Forecast }
+import ./names { printable }
 import ./reserves { Advice }
 import ./team { Team }
 
@@ -39,7 +39,7 @@ fn shortages(team: Team, forecast: Forecast) -> Text {
   var rows: List<List<Text>> = [["Skill in short supply", "Chance", "Share of closures"]]
   for (role, weight) in ranked {
     share = percentage(weight, forecast.uncovered)
-    rows.push([team.roles[role].name, percentage(weight, forecast.total), share])
+    rows.push([printable(team.roles[role].name), percentage(weight, forecast.total), share])
   }
 
   format_table(rows, [:left, :right, :right]) + what_short_means
@@ -54,13 +54,13 @@ fn suggestion(team: Team, advice: Advice) -> Text {
   var rows: List<List<Text>> = [["If you invite", "Gain", "Chance of opening"]]
   for invitation in advice.invitations {
     rows.push([
-      team.people[invitation.reserve].name,
+      printable(team.people[invitation.reserve].name),
       percentage(invitation.covered.sub(before), total),
       percentage(invitation.covered, total),
       "exactly {fraction(invitation.covered, total)}",
     ])
   }
 
-  name = replace_control_chars(team.people[best.reserve].name)
+  name = printable(team.people[best.reserve].name)
   "Best reserve to invite: {name}\n\n{format_table(rows, [:left, :right, :right])}"
 }
