@@ -4,7 +4,7 @@
 // one where they don't. Turnouts that can only go on in the same way are merged, so there are
 // usually far fewer than two to the power of the team's size.
 import big { Integer }
-import ./rota { Skills, can_fill, lacks }
+import ./rota { Skills, can_fill, lacks, takes_a_person_for_each_place }
 import ./shortfall { Latecomers, Shortfall, are_alike, closed_just_if_short, lack_the_same }
 import ./team { Person, Team }
 
@@ -107,8 +107,7 @@ pub fn Forecast.of(team: Team, invited: Int?) -> Forecast {
   claim never panics except ["deep recursion"]
   claim terminates
 
-  var weights = Weights(), total = Integer.from_int(1)
-  weights[Turnout { shortfall: Shortfall.new(team.needs()), absent_rides: [] }] = total
+  var weights = before_anyone(team), total = Integer.from_int(1)
   for at, person in team.people {
     invariant total.value() == all_cases(team.people[..at])
       and total_weight(weights) == total.value()
@@ -152,6 +151,77 @@ pub fn Forecast.of(team: Team, invited: Int?) -> Forecast {
   }
 
   Forecast { total, covered, uncovered, short }
+}
+
+// The weight of the covered turnouts alone. It's usually much less work than a forecast, which has
+// to follow a turnout that can't open to the end, to see what it's short of.
+pub fn covered_weight(team: Team, invited: Int?) -> Integer {
+  claim result.value() == covered_cases(team, invited)
+  claim never panics except ["deep recursion"]
+  claim terminates
+
+  var weights = before_anyone(team)
+  for at in 0..team.people.size {
+    invariant have_every_role(team, weights)
+    invariant outcome_weight(team.people, invited, :opens, at, weights)
+      == covered_cases(team, invited)
+
+    weights = weigh_person(team, invited, at, weights)
+    drop_hopeless(team, invited, at + 1, edit weights)
+  }
+
+  proof final_cover(team.people, invited, weights.entry_list())
+  weight_covered(weights)
+}
+
+fn before_anyone(team: Team) -> Weights {
+  var weights = Weights()
+  nobody = Turnout { shortfall: Shortfall.new(team.needs()), absent_rides: [] }
+  weights[nobody] = Integer.from_int(1)
+  weights
+}
+
+// Drops the turnouts that would have more places than people even if everyone from `from` on came.
+fn drop_hopeless(team: Team, invited: Int?, from: Int, edit weights: Weights) {
+  proved require 0 <= from <= team.people.size and have_every_role(team, weights)
+  claim have_every_role(team, weights)
+
+  // Nothing that's dropped could have opened.
+  claim outcome_weight(team.people, invited, :opens, from, weights)
+    == outcome_weight(team.people, invited, :opens, from, old weights)
+
+  // Nothing that's kept has too few people left to open.
+  claim every turnout, _ in weights { is_hopeful(team.people, invited, from, turnout) }
+
+  still_to_come = count_expected(team.people, invited, from)
+  proof only_the_hopeful_open(team.people, invited, from, weights.entry_list())
+  weights.retain((turnout, _) => turnout.shortfall.has_enough_with(still_to_come))
+}
+
+fn count_expected(people: [Person], invited: Int?, from: Int) -> Int {
+  proved require 0 <= from <= people.size
+  claim result == expected_from(people, invited, from)
+
+  var count = 0
+  for at in reverse from..people.size {
+    invariant count == expected_from(people, invited, at) and 0 <= count <= people.size - at
+
+    if not people[at].is_reserve or invited == at { count += 1 }
+  }
+
+  count
+}
+
+fn weight_covered(weights: Weights) -> Integer {
+  claim result.value() == weight_open(weights.entry_list())
+  claim never panics
+
+  var sum = Integer.from_int(0)
+  for turnout, weight in weights {
+    if turnout.shortfall.is_covered() { sum = sum.add(weight) }
+  }
+
+  sum
 }
 
 // Splits each turnout by whether the person at this position comes.

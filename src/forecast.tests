@@ -46,3 +46,20 @@ test "every chance matches the model" (wanted: [model.Need; 4], drawn: List<mode
   expect forecast.uncovered.to_int() == odds.total - odds.covered
   for role in 0..4 { expect forecast.short[role].to_int() == odds.short[role] }
 }
+
+test "dropping hopeless turnouts gives the full forecast's chance" (
+  wanted: [model.Need; 4],
+  drawn: List<model.Member>,
+) {
+  team = team_of_members(wanted.map(need => Int(need)), drawn.first_items(12))
+  for invited in 0..team.people.size {
+    expect covered_weight(team, invited) == Forecast.of(team, invited).covered
+  }
+}
+
+test "a turnout is kept while the invited reserve could still fill its last place" {
+  reserve = Person { ..volunteer(1, 2, [0]), is_reserve: true }
+  team = team_of([2], [volunteer(1, 1, [0]), volunteer(0, 1, [0]), reserve])
+  expect covered_weight(team, 2).to_int() == 1
+  expect covered_weight(team, none).is_zero()
+}

@@ -1,6 +1,6 @@
 // Works out which reserve to invite.
 import big { Integer }
-import ./forecast { Forecast, all_cases, covered_cases, short_cases }
+import ./forecast { Forecast, all_cases, covered_cases, covered_weight, short_cases }
 import ./team { Team }
 
 // The weight of the covered turnouts if the person at this position is invited. Every forecast for
@@ -86,7 +86,7 @@ fn invite_each(team: Team) -> List<Invitation> {
   var invitations = List<Invitation>()
   for reserve, person in team.people {
     if person.is_reserve {
-      covered = Forecast.of(team, reserve).covered
+      covered = covered_weight(team, reserve)
       invitations.push(Invitation { reserve, line: person.line, covered })
     }
   }

@@ -75,6 +75,14 @@ pub fn Shortfall.is_short_of(self, role: Int) -> Bool {
   @needs[role] > 0
 }
 
+// Whether there would be a person for each place if this many more arrived, whatever their skills.
+pub fn Shortfall.has_enough_with(self, more: Int) -> Bool {
+  claim result == (@helpers.size + more >= @needs.sum())
+  claim never panics
+
+  i128(@helpers.size) + more >= @needs.sum(need => i128(need))
+}
+
 // Whether every place can be filled.
 pub fn Shortfall.is_covered(self) -> Bool {
   claim result == can_fill(@needs, @helpers)
