@@ -204,8 +204,6 @@ fn count_expected(people: [Person], invited: Int?, from: Int) -> Int {
 
   var count = 0
   for at in reverse from..people.size {
-    invariant count == expected_from(people, invited, at) and 0 <= count <= people.size - at
-
     if not people[at].is_reserve or invited == at { count += 1 }
   }
 

@@ -381,9 +381,7 @@ proof fn only_the_hopeful_open(
     if not is_hopeful(people, invited, at, entry.key) {
       Turnout { shortfall, absent_rides } = entry.key
       too_few_to_open(people, invited, at, shortfall.needs, shortfall.helpers, absent_rides)
-      prove prospects(people, invited, :opens, at, entry.key) == 0 by {
-        unfold prospects(people, invited, :opens, at, entry.key)
-      }
+      prove prospects(people, invited, :opens, at, entry.key) == 0
     }
   }
 }
