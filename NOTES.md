@@ -3,18 +3,23 @@
 ## Open questions
 SPEC.md is silent on these, so each has a working answer that the owner may want to change.
 
+- **How large is a small team, and what should happen to a larger one?** Every roster is tried,
+  with no warning. Past about 25 volunteers, it can take minutes and all of the machine's memory
+  (README.md has figures). The command could stop at a memory limit and say why, but that would
+  refuse some teams that a large machine can finish.
 - **Do people cancel independently?** Yes, apart from rides. A storm that keeps everyone at home
   isn't modeled, so the true chance may be lower than the one that's printed.
 - **What does a passenger's chance mean?** It's the chance that they come if their ride does.
 - **Which skill is responsible when people have several?** Each skill for which one more person
   would have filled one more place. If the only driver is also the only first aider, both are short.
 - **Who can be a reserve?** Only people whom the roster lists as reserves, and one is invited. A
-  reserve may cancel like anyone else.
+  reserve may cancel like anyone else. So a reserve who rides with another reserve never helps, and
+  the report doesn't say why.
 - **What about a mistake that leaves a valid roster?** Rule 6 can't catch one, since nothing tells
-  it from what was meant: a wrong number, a skill or a line that's left out, or someone who is
-  listed again under another name (`Ann` and `Anne`, or with a look-alike letter from another
-  alphabet). Printing the team as it was read would help the coordinator to spot them. It isn't
-  printed today.
+  it from what was meant: a wrong number, a skill or a line that's left out, a file that's cut
+  short, or someone who is listed again under another name (`Ann` and `Anne`, `José` and `JOSE`, or
+  with a look-alike letter from another alphabet). Printing the team as it was read would help the
+  coordinator to spot them. It isn't printed today.
 
 ## Rules that must always hold
 1. One person never fills two roles at once.

@@ -58,15 +58,21 @@ a comment. Give `-` as the file to read standard input. It exits with 1 for a mi
 2 for a wrong command line or a file that can't be read, and 3 if the output couldn't be written.
 
 ## How large a team
-There's no limit, but time and memory grow quickly with the variety of people's skills, and each
-reserve repeats the work. These teams had one to three skills each, chosen at random.
+It's for teams of up to about 25 volunteers. There's no limit and no warning, but time and memory
+grow quickly with the number of places and the variety of people's skills, so a larger team can fill
+the machine's memory. These teams had one to four skills each, chosen at random, and another team of
+the same size may take several times as long.
 
 | Volunteers | Reserves | Roles | Places | Time | Memory |
 |-:|-:|-:|-:|-:|-:|
-| 100 | 5 | 3 | 8 | 1 s | 13 MB |
-| 20 | 4 | 5 | 10 | 0.5 s | 28 MB |
-| 25 | 4 | 6 | 14 | 21 s | 900 MB |
-| 30 | 4 | 6 | 14 | 104 s | 3 GB |
+| 16 | 4 | 6 | 10 | 0.1 s | 18 MB |
+| 20 | 4 | 5 | 10 | 2 s | 120 MB |
+| 20 | 10 | 8 | 14 | 18 s | 1.1 GB |
+| 25 | 4 | 6 | 14 | 9 s | 550 MB |
+| 30 | 4 | 6 | 14 | 95 s | 3.7 GB |
+| 40 | 6 | 5 | 15 | stopped at 110 s | over 18 GB |
+| 100 | 5 | 3 | 8 | 1 s | 18 MB |
+| 100 | 5 | 4 | 16 | stopped at 110 s | over 5 GB |
 
 ## What's proved
 For every team, of any size, once its roster has been read:
@@ -75,8 +81,8 @@ For every team, of any size, once its roster has been read:
   absent whenever their ride is.
 - A turnout with fewer people than places never counts as covered.
 - The covered and uncovered chances total one, and neither is negative.
-- The chance of each shortage is exact. It counts just the turnouts in which one more person with
-  that skill would fill another place.
+- The chance of each shortage, with no reserve invited, is exact. It counts just the turnouts in
+  which one more person with that skill would fill another place.
 - No shortage is likelier than not opening, and if the shift might not open, some skill can be
   short.
 - The suggested reserve raises the exact chance, and at least as much as any other. If none is
@@ -87,7 +93,8 @@ For every team, of any size, once its roster has been read:
   people to roles is still checked on every call, and is proved to pass.
 
 One step of reading is proved too. When it puts each ride before their passengers, it keeps everyone
-once, with their own chance, skills and ride.
+once, with their own chance, skills and ride. That it ends, and refuses only rides that go round in
+a circle, is only tested.
 
 The proofs stop at the exact numbers, before they're rounded or printed. They say nothing about how
 long the work takes.
@@ -100,11 +107,14 @@ proofs rely on those. That reading refuses a roster before it could fail one is 
 ## What's only tested
 - **Reading the roster,** including which spellings are the same name, and refusing mistakes. A
   sample roster is damaged at every position, and in several places at once. Each copy has to be
-  read, or refused, just as it is by a second, plain reader. NOTES.md lists the mistakes that can't
-  be seen.
+  read, or refused, just as it is by a second, plain reader. Names are tried with every cased
+  letter, styled character, dash and quotation mark in Unicode. NOTES.md lists the mistakes that
+  can't be seen.
 - **Printing the answer:** the rounding, the lowest terms, the gains, the shares of closures and the
   order of the shortages. On drawn rosters of up to six roles and nine people, with their lines in
   any order, every printed line is compared with a plain model's.
+- **The work that reserves add.** On five teams with few people to spare, ten reserves may make the
+  command at most ten times slower. With many to spare, each reserve repeats most of the work.
 
 The proved parts are also compared with plain models, in case a claim says the wrong thing: single
 turnouts of up to 50 people and eight roles, and a few teams of up to 201 whose answers are known.
