@@ -7,19 +7,6 @@ SPEC.md is silent on these, so each has a working answer that the owner may want
   with no warning. Past about 25 volunteers, it can take minutes and all of the machine's memory
   (README.md has figures). The command could stop at a memory limit and say why, but that would
   refuse some teams that a large machine can finish.
-- **Do people cancel independently?** Yes, apart from rides. A storm that keeps everyone at home
-  isn't modeled, so the true chance may be lower than the one that's printed.
-- **What does a passenger's chance mean?** It's the chance that they come if their ride does.
-- **Which skill is responsible when people have several?** Each skill for which one more person
-  would have filled one more place. If the only driver is also the only first aider, both are short.
-- **Who can be a reserve?** Only people whom the roster lists as reserves, and one is invited. A
-  reserve may cancel like anyone else. So a reserve who rides with another reserve never helps, and
-  the report doesn't say why.
-- **What about a mistake that leaves a valid roster?** Rule 6 can't catch one, since nothing tells
-  it from what was meant: a wrong number, a skill or a line that's left out, a file that's cut
-  short, or someone who is listed again under another name (`Ann` and `Anne`, `José` and `JOSE`, or
-  with a look-alike letter from another alphabet). Printing the team as it was read would help the
-  coordinator to spot them. It isn't printed today.
 
 ## Rules that must always hold
 1. One person never fills two roles at once.
@@ -29,8 +16,25 @@ SPEC.md is silent on these, so each has a working answer that the owner may want
 5. The suggested reserve raises the exact chance at least as much as any other.
 6. A mistake in the roster is refused, and never quietly changes the answer.
 7. The chance of each shortage is exact, and is never more than the chance of not opening.
+8. The team that's shown is the team that the chances were worked out for.
 
 ## Other rules
+- People cancel independently, apart from rides.
+- A passenger's chance is the chance that they come if their ride does.
+- A skill is short if one more person with it would fill another place. If the only driver is also
+  the only first aider, both are short.
+- Only people whom the roster lists as reserves are invited, one at a time. A reserve may cancel
+  like anyone else.
+- Rule 6 can't catch a slip that leaves a valid roster: a wrong number, a skill or a line that's
+  left out, a file that's cut short, or someone who is listed again under another name (`Ann` and
+  `Anne`, `José` and `JOSE`, or with a look-alike letter from another alphabet). So every report
+  begins with the team as it was read.
+- That starts with the numbers of volunteers, reserves and passengers, without commas. A passenger
+  is any volunteer or reserve who has a ride.
+- Then comes every role, in the roster's order, even one with 0 places. It counts each volunteer and
+  reserve with that skill once, whatever their chance or ride.
+- Then each person whose ride depends on a reserve gets a line, in the roster's order. It names the
+  first reserve that you reach by going to their ride, then their ride's ride, and so on.
 - A tie between reserves, or between shortages, goes to whichever the roster lists first.
 - A passenger may have passengers of their own. Rides that go round in a circle are refused.
 - Someone who rides with a reserve only comes if that reserve is the one invited.

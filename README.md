@@ -53,6 +53,9 @@ And it prints:
 - `rides with NAME`, among the skills, makes someone a passenger. Their chance is then the chance
   that they come if their ride does. Apart from rides, people cancel independently.
 
+**A shared cause, such as a storm that keeps everyone at home, isn't counted.** So the true chance
+of opening may be lower than the one that's printed.
+
 Lines may come in any order, names ignore case and extra spaces, and a line that starts with `#` is
 a comment. Give `-` as the file to read standard input. It exits with 1 for a mistake in the roster,
 2 for a wrong command line or a file that can't be read, and 3 if the output couldn't be written.
