@@ -24,6 +24,13 @@ test "a file from Windows reads the same" {
     == parse("role cook: 1\nvolunteer Bo: 5%, cook")
 }
 
+test "files that each begin with a byte-order mark can be joined" {
+  roles = "role cook: 1\r\n"
+  people = "volunteer Ann: 50%, cook\r\nvolunteer Bo: 50%, cook\r\n"
+  expect parse("\u{feff}{roles}\u{feff}# The people\r\n\u{feff}{people}")
+    == parse("{roles}# The people\r\n{people}")
+}
+
 test "every kind of line end stops a comment, and counts as one line" {
   end = each("\n", "\r\n", "\r", "\u{b}", "\u{c}", "\u{85}", "\u{2028}", "\u{2029}")
   team = parse("role cook: 1\n# a note{end}volunteer Bo: 5%, cook{end}{end}reserve Cy: 5%\n")
