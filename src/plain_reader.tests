@@ -2,7 +2,7 @@
 // calls none of the program's code, and only knows the characters that `alphabet` has besides ASCII
 // letters and digits.
 
-pub const alphabet = "aZ09 \t\n\r\u{b}\u{0}#:,./%-+é\u{a0}\u{200b}\u{2028}"
+pub const alphabet = "aZ09 \t\n\r\u{b}\u{0}#:,./%-+é\u{a0}\u{200b}\u{2028}\u{feff}"
 
 type Refused {}
 
@@ -17,6 +17,7 @@ pub fn meaning(roster: Str) -> List<Text>? {
 fn read_lines(roster: Str) -> List<Line> {
   var text = copy roster, lines = List<Line>()
   for end in ["\r\n", "\r", "\u{b}", "\u{2028}"] { text = text.replace(end, "\n") }
+  text = "\n{text}".replace("\n\u{feff}", "\n")[1..]  // One mark may start any line.
   for index, line in text.replace("\u{a0}", " ").split('\n').list() {
     if line.trim().is_empty() or line.trim().starts_with("#") { continue }
     [heading, details] = line.split(':').list() else fail Refused {}
@@ -75,7 +76,8 @@ fn named(name: Str, lines: [Line]) -> Line {
 }
 
 fn as_seen(name: Str) -> Text {
-  name.replace("\u{200b}", "").replace("\u{0}", "").lower_ascii().words().list().join(" ")
+  visible = name.replace("\u{200b}", "").replace("\u{0}", "").replace("\u{feff}", "")
+  visible.lower_ascii().words().list().join(" ")
 }
 
 fn chance(text: Str) -> Text {

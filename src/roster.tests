@@ -180,6 +180,16 @@ test "after any one slip, a roster is refused or means just what it says" {
   for roster in with_one_slip() { expect_plain_meaning(roster) }
 }
 
+test "any line may start with one byte-order mark, but not with two" {
+  end = each("\n", "\r\n", "\r", "\u{b}", "\u{c}", "\u{85}", "\u{2028}", "\u{2029}")
+  lines = "{sample}\n\n role washer: 0".lines()
+  for at in 0..lines.size {
+    (before, after) = (lines[..at].map(each => "{each}{end}").join(""), lines[at..].join(end))
+    expect parse("{before}\u{feff}{after}") == parse(before + after)
+    expect refusal("{before}\u{feff}\u{feff}{after}").starts_with("line {at + 1}: ")
+  }
+}
+
 test "no refusal quotes a line that would get a slip accepted" {
   for roster in with_one_slip() {
     for quoted in refusal(roster).split('\'') {
