@@ -48,7 +48,7 @@ SPEC.md is silent on these, so each has a working answer that the owner may want
   the dot on an i doesn't, since `YILDIZ` is both `Yıldız` and `Yildiz` in capitals.
 - A name with nothing visible is refused, and so is a role whose name starts with `rides with`.
 - A name is printed without its control characters and direction marks. Outside a name or a comment,
-  an invisible character is refused, apart from a byte-order mark at the very start.
+  an invisible character is refused, apart from one byte-order mark at the very start of any line.
 - A line ends at LF, CR LF, a lone CR, a vertical tab, a form feed, U+0085, U+2028 or U+2029.
 - A chance needs a `%` or a `/`, since a bare 1 could mean either 1% or certainty.
 - A number has to fit in 64 bits, so a percentage has at most 16 decimal places.

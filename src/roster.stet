@@ -29,6 +29,7 @@ pub fn Error.message(self) -> Text {
 // Each role's or person's position in the roster, by the key of their name.
 type Positions = Map<Text, Int>
 
+// Some editors begin a file with this, so it can begin any line of files that were joined.
 const byte_order_mark = "\u{feff}"
 
 // Everything else that Unicode says ends a line. An editor may show any of them as a new line, so a
@@ -46,9 +47,10 @@ const other_line_ends: List<Text> = [
 pub fn parse(input: [u8]) -> Team {
   var roles = List<Role>(), listings = List<(Int, Listing)>()
   var role_at = Positions(), person_at = Positions()
-  plain_input = with_plain_line_ends(input.strip_prefix(byte_order_mark) else input)
-  for index, text in plain_input.split('\n').list() {
+  plain_input = with_plain_line_ends(input)
+  for index, marked in plain_input.split('\n').list() {
     line = index + 1
+    text = marked.strip_prefix(byte_order_mark) else marked
     entry = roster_line.parse(text) catch mistake { fail Error.at_line(line, :malformed(mistake)) }
     match entry {
       none => {}
