@@ -4,15 +4,18 @@ set -eu
 
 fail() { echo "$1"; head -c 2000 err; exit 1; }
 
-# Runs the program. The limit on processor time stops one that would go on to fill the machine.
+# Runs the program, and sets `code` and `printed`. That's a checksum, since a report can be huge. The
+# limit on processor time stops a program that would go on to fill the machine.
 run() {
-  code=0
-  (ulimit -t 90; exec "$PROGRAM" "$@") > out 2> err || code=$?
+  printed=$(ulimit -t 90; set +e; { "$PROGRAM" "$@" 2> err; echo $? > code; } | cksum)
+  code=$(cat code)
 }
+
+nothing=$(cksum < /dev/null)
 
 expect_refusal() {
   [ "$code" = 4 ] || fail "$2: exited with $code, and not 4"
-  [ ! -s out ] || fail "$2: printed part of a report"
+  [ "$printed" = "$nothing" ] || fail "$2: printed part of a report"
   echo "covered: the team is too large to work out exactly in $1 MB (--memory allows more)" |
     cmp -s - err || fail "$2: gave another message"
 }
@@ -68,3 +71,58 @@ run --memory 50 big.txt
 expect_refusal 50 big.txt
 run big.txt
 expect_refusal 2048 "big.txt, with no --memory"
+
+# A mistake comes first, even in a roster that takes more than the limit to read.
+{ cat big.txt; echo "volunteer Zed: 50%, cok"; } > mistake.txt
+{ seq 300000 | sed 's/.*/volunteer v&: 50%, cook/'; cat mistake.txt; } > long.txt
+for roster in mistake.txt long.txt; do
+  run --memory 50 "$roster"
+  [ "$code" = 1 ] && [ "$printed" = "$nothing" ] || fail "$roster: exited with $code, and not 1"
+  grep -q "'cok' isn't a role" err || fail "$roster: named another mistake"
+done
+
+# Each team below needs between 100 and 500 MB. At every limit, it has to get the whole report that
+# it gets with all the memory that it wants, or else be refused.
+check_team() {
+  run --memory 1000000 "$1"
+  [ "$code" = 0 ] || fail "$1: exited with $code, with no real limit"
+  whole=$printed
+
+  run --memory 50 "$1"
+  expect_refusal 50 "$1"
+  for limit in 75 110 160 240 360 800; do
+    run --memory "$limit" "$1"
+    if [ "$code" != 0 ] && [ "$limit" != 800 ]; then
+      expect_refusal "$limit" "$1"
+    else
+      [ "$code" = 0 ] && [ "$printed" = "$whole" ] && [ ! -s err ] ||
+        fail "$1: $limit MB changed the answer"
+    fi
+  done
+}
+
+# Writes people who can each do two neighboring roles, so that few turnouts are alike.
+neighbors() {
+  for i in $(seq 0 "$1"); do echo "role r$i: 1"; done
+  for i in $(seq "$1"); do echo "volunteer p$i: 50%, r$((i - 1)), r$i$2"; done
+}
+
+# The memory goes on the forecast.
+neighbors 17 "" > forecast.txt
+check_team forecast.txt
+
+# It goes on one reserve, after the chance without them is known. The last ten people have no
+# skills, but keep turnouts from being dropped for having too few people left.
+{
+  neighbors 17 ", rides with Zed"
+  seq 10 | sed 's/.*/volunteer q&: 100%, rides with p17/'
+  echo "reserve Zed: 50%, r0"
+} > reserve.txt
+check_team reserve.txt
+
+# It goes on the report itself, since one long name widens every row of a table.
+{
+  echo "role $(head -c 2500 /dev/zero | tr '\0' x): 1"
+  seq 40000 | sed 's/.*/role r&: 1/'
+} > report.txt
+check_team report.txt
