@@ -1,12 +1,9 @@
 # Notes
 
 ## Open questions
-SPEC.md is silent on these, so each has a working answer that the owner may want to change.
-
-- **How large is a small team, and what should happen to a larger one?** Every roster is tried,
-  with no warning. Past about 25 volunteers, it can take minutes and all of the machine's memory
-  (README.md has figures). The command could stop at a memory limit and say why, but that would
-  refuse some teams that a large machine can finish.
+- **Should the memory limit cover reading the roster too?** It doesn't, because a mistake has to
+  exit with 1 whatever the team's size, and it may be on the last line. That only matters for a file
+  of many megabytes, or input that never ends. Covering it would make some mistakes exit with 4.
 
 ## Rules that must always hold
 1. One person never fills two roles at once.
@@ -17,8 +14,10 @@ SPEC.md is silent on these, so each has a working answer that the owner may want
 6. A mistake in the roster is refused, and never quietly changes the answer.
 7. The chance of each shortage is exact, and is never more than the chance of not opening.
 8. The team that's shown is the team that the chances were worked out for.
+9. The memory limit never changes an answer: the whole exact report is printed, or none of it.
 
 ## Other rules
+- Nobody is refused by head count, and nothing is estimated. An MB is 1,048,576 bytes.
 - People cancel independently, apart from rides.
 - A passenger's chance is the chance that they come if their ride does.
 - A skill is short if one more person with it would fill another place. If the only driver is also

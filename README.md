@@ -58,13 +58,24 @@ of opening may be lower than the one that's printed.
 
 Lines may come in any order, names ignore case and extra spaces, and a line that starts with `#` is
 a comment. Give `-` as the file to read standard input. It exits with 1 for a mistake in the roster,
-2 for a wrong command line or a file that can't be read, and 3 if the output couldn't be written.
+2 for a wrong command line or a file that can't be read, 3 if the output couldn't be written, and 4
+if the team is too large for the memory limit.
 
 ## How large a team
-It's for teams of up to about 25 volunteers. There's no limit and no warning, but time and memory
-grow quickly with the number of places and the variety of people's skills, so a larger team can fill
-the machine's memory. These teams had one to four skills each, chosen at random, and another team of
-the same size may take several times as long.
+The command keeps to 2048 MB of memory, or to what `--memory MB` gives, from 50 to 1000000. If the
+work won't fit, it prints no report, says why in one line and exits with 4. It never estimates.
+
+- The memory in use is checked many times a second, so it can pass the limit briefly. On the teams
+  that were measured, that was by at most 5 MB. But a report that itself takes many megabytes, from
+  very long names, can reach about twice the limit. A team that needs almost exactly the limit may
+  be answered on one run and refused on the next.
+- The roster is always read to its end first, whatever the limit, so that a mistake is found.
+  That takes about 12 times the file's size, or 170 MB for half a million people.
+- Give no more than the machine has free. If that runs out first, the command can't stop cleanly.
+
+The default is enough for about 25 volunteers. Time and memory grow quickly with the number of
+places and the variety of people's skills. These teams had one to four skills each, chosen at
+random, and another team of the same size may take several times as long.
 
 | Volunteers | Reserves | Roles | Places | Time | Memory |
 |-:|-:|-:|-:|-:|-:|
@@ -72,10 +83,10 @@ the same size may take several times as long.
 | 20 | 4 | 5 | 10 | 2 s | 120 MB |
 | 20 | 10 | 8 | 14 | 18 s | 1.1 GB |
 | 25 | 4 | 6 | 14 | 9 s | 550 MB |
-| 30 | 4 | 6 | 14 | 95 s | 3.7 GB |
-| 40 | 6 | 5 | 15 | stopped at 110 s | over 18 GB |
+| 30 | 4 | 6 | 14 | 95 s | 3.7 GB, so it needs `--memory` |
+| 40 | 6 | 5 | 15 | gives up | over 18 GB |
 | 100 | 5 | 3 | 8 | 1 s | 18 MB |
-| 100 | 5 | 4 | 16 | stopped at 110 s | over 5 GB |
+| 100 | 5 | 4 | 16 | gives up | over 5 GB |
 
 ## What's proved
 For every team, of any size, once its roster has been read:
@@ -118,6 +129,9 @@ proofs rely on those. That reading refuses a roster before it could fail one is 
   any order, every printed line is compared with a plain model's.
 - **The work that reserves add.** On five teams with few people to spare, ten reserves may make the
   command at most ten times slower. With many to spare, each reserve repeats most of the work.
+- **The memory limit.** The built program runs at seven limits on teams whose memory goes on the
+  forecast, on a reserve and on the report. Each has to be answered in full or refused. How closely
+  the limit is kept was measured by hand.
 
 The proved parts are also compared with plain models, in case a claim says the wrong thing: single
 turnouts of up to 50 people and eight roles, and a few teams of up to 201 whose answers are known.

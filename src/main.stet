@@ -1,6 +1,9 @@
 import cli
 import io
+import runtime
+import serving
 import system
+import tasks
 import ./report
 import ./roster
 
@@ -13,12 +16,29 @@ import ./roster
 //   volunteer Ann: 90%, driver, cook
 //   volunteer Bo: 2/3, cook, rides with Ann
 //   reserve Cy: 87.5%, cook
-data Options { roster: cli.FileOrDash }
+data Options {
+  roster: cli.FileOrDash,
+  memory: Megabytes = 2048,  // give up on a team that needs more memory than this
+}
 
-Options is cli.Cli { roster as "FILE" }
+type Megabytes = Int where 50 <= it <= 1_000_000
+
+Options is cli.Cli { roster as "FILE", memory as "--memory MB" }
 
 fn report_error(exit_code: u8, message: Str) -> u8 {
   io.report(exit_code, "covered: {system.unquoted_line(message)}")
+}
+
+// Watches the process's memory until it's canceled. The runtime's own limits won't do, since they
+// log a stack trace when they stop the work.
+fn quit_if_memory_passes(limit: Megabytes) {
+  while tasks.sleep(1ms) is :woke {
+    used = runtime.read(:resident) else panic("the runtime can't measure its memory")
+    if used > limit << 20 {
+      message = "the team is too large to work out exactly in {limit} MB (--memory allows more)"
+      tasks.quit(report_error(4, message))
+    }
+  }
 }
 
 fn main() -> u8 {
@@ -28,7 +48,14 @@ fn main() -> u8 {
   }
 
   team = roster.parse(input) catch e { return report_error(1, e.message()) }
-  io.with_stdout(add => add(report.write(team))) catch e {
+
+  // The work pauses now and then to let its memory be checked, and prints nothing until it's done.
+  text = tasks.cancel_when(
+    () => serving.yielding(() => report.write(team)),
+    () => quit_if_memory_passes(options.memory),
+  )
+
+  io.with_stdout(add => add(text)) catch e {
     return report_error(3, "the output is incomplete: {e}")
   }
 

@@ -73,3 +73,14 @@ test "a missing file or a wrong command line exits with 2" with scenarios {
     expect run_command("--help").stdout.contains("volunteer Bo: 2/3, cook, rides with Ann")
   })
 }
+
+test "--memory takes a whole number from 50 to 1000000" with scenarios {
+  with_tool(() => {
+    answer = run_command("shift.txt")
+    for limit in ["50", "1000000"] { expect run_command("--memory {limit} shift.txt") == answer }
+    for limit in ["49", "1000001", "0", "-50", "50.5", "1e3", "2G", "9223372036854775808", ""] {
+      run = run_command("shift.txt --memory {limit}")
+      expect run.exit_code == 2 and run.stdout == "" and run.stderr.contains("--memory")
+    }
+  })
+}
