@@ -28,6 +28,13 @@ That roster is:
 
 And it prints:
 
+    Team as read: 7 volunteers and 3 reserves, including 3 passengers
+
+    Skill        Places  Volunteers  Reserves
+    driver            1           2         1
+    first aider       1           3         1
+    cook              3           5         2
+
     Chance of opening      72.97%  exactly 364851/500000
     Chance of not opening  27.03%  exactly 135149/500000
 
@@ -44,6 +51,8 @@ And it prints:
     Hana           14.19%             87.16%  exactly 54477/62500
     Ian            13.72%             86.69%  exactly 6934923/8000000
     Jo              9.67%             82.64%  exactly 8263917/10000000
+
+Check the team at the top, since a line or a skill that's left out still makes a valid roster.
 
 ## The roster
 - `role NAME: COUNT` says how many people a role takes. Give 0 for one that this shift doesn't need.
@@ -124,9 +133,10 @@ proofs rely on those. That reading refuses a roster before it could fail one is 
   read, or refused, just as it is by a second, plain reader. Names are tried with every cased
   letter, styled character, dash and quotation mark in Unicode. NOTES.md lists the mistakes that
   can't be seen.
-- **Printing the answer:** the rounding, the lowest terms, the gains, the shares of closures and the
-  order of the shortages. On drawn rosters of up to six roles and nine people, with their lines in
-  any order, every printed line is compared with a plain model's.
+- **Printing the answer:** describing the team as it was read, the rounding, the lowest terms, the
+  gains, the shares of closures and the order of the shortages. On drawn rosters of up to six roles
+  and nine people, with their lines in any order, every printed line is compared with a plain
+  model's.
 - **The work that reserves add.** On five teams with few people to spare, ten reserves may make the
   command at most ten times slower. With many to spare, each reserve repeats most of the work.
 - **The memory limit.** The built program runs at seven limits on teams whose memory goes on the

@@ -88,7 +88,29 @@ pub fn Roster.answer(self) -> List<Text> {
     "Chance of not opening {with_exact(total - covered, total)}",
   ]
 
-  lines + @shortages(covered, total) + @suggestion(covered, total)
+  @as_read() + lines + @shortages(covered, total) + @suggestion(covered, total)
+}
+
+fn Roster.as_read(self) -> List<Text> {
+  reserves = @members.filter(member => member.is_reserve)
+  volunteers = @members.filter(member => not member.is_reserve)
+  passengers = @members.filter_map(member => member.ride).size.with_noun("passenger")
+  people = "{volunteers.size.with_noun("volunteer")} and {reserves.size.with_noun("reserve")}"
+  var lines: List<Text> = [
+    "Team as read: {people}, including {passengers}",
+    "Skill Places Volunteers Reserves",
+  ]
+
+  for line in @lines {
+    :role(role) = line else continue
+    lines.push("Skill {role} {@needs[role]} {able(volunteers, role)} {able(reserves, role)}")
+  }
+
+  lines
+}
+
+fn able(members: [Member], role: Int) -> Int {
+  members.sum(member => (model.bits_of(member.skills) >> role) & 1)
 }
 
 fn Roster.shortages(self, covered: Int, total: Int) -> List<Text> {

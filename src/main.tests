@@ -22,6 +22,12 @@ fn with_tool(scene: fn()) {
 // Di helps whenever Ann is alone, and Ed then and when Cy is alone: 0.8 * (9% + 5%).
 test "a roster is read from a file or from standard input" with scenarios {
   stdout = """
+    Team as read: 3 volunteers and 2 reserves, including 2 passengers
+
+    Skill   Places  Volunteers  Reserves
+    driver       1           2         1
+    cook         1           2         1
+
     Chance of opening      81.00%  exactly 81/100
     Chance of not opening  19.00%  exactly 19/100
 
@@ -82,5 +88,142 @@ test "--memory takes a whole number from 50 to 1000000" with scenarios {
       run = run_command("shift.txt --memory {limit}")
       expect run.exit_code == 2 and run.stdout == "" and run.stderr.contains("--memory")
     }
+  })
+}
+
+const saturday = """
+  # Saturday's meal service
+  role driver: 1
+  role first aider: 1
+  role cook: 3
+
+  volunteer Ann: 90%, driver, first aider
+  volunteer Bo: 85%, cook, rides with Ann
+  volunteer Cy: 80%, cook, first aider
+  volunteer Dev: 75%, driver, cook
+  volunteer Eve: 9/10, cook
+  volunteer Femi: 70%, cook, rides with Dev
+  volunteer Gus: 60%, first aider
+
+  reserve Hana: 80%, cook, driver
+  reserve Ian: 95%, cook, rides with Ann
+  reserve Jo: 90%, first aider
+  """
+
+test "the example prints what README.md shows" with scenarios {
+  stdout = """
+    Team as read: 7 volunteers and 3 reserves, including 3 passengers
+
+    Skill        Places  Volunteers  Reserves
+    driver            1           2         1
+    first aider       1           3         1
+    cook              3           5         2
+
+    Chance of opening      72.97%  exactly 364851/500000
+    Chance of not opening  27.03%  exactly 135149/500000
+
+    Skill in short supply  Chance  Share of closures
+    cook                   27.03%            100.00%
+    driver                 20.99%             77.65%
+    first aider            17.26%             63.85%
+    (Short means that one more person with the skill would fill another place.
+    Several skills can be short at once.)
+
+    Best reserve to invite: Hana
+
+    If you invite    Gain  Chance of opening
+    Hana           14.19%             87.16%  exactly 54477/62500
+    Ian            13.72%             86.69%  exactly 6934923/8000000
+    Jo              9.67%             82.64%  exactly 8263917/10000000
+
+    """
+  with_tool(() => {
+    expect run_command("--memory 50 -", input: saturday) == CommandResult { stdout }
+  })
+}
+
+test "a roster that's cut short shows how few people were read" with scenarios {
+  input = saturday.lines()[..10].join("\n")
+  stdout = """
+    Team as read: 5 volunteers and 0 reserves, including 1 passenger
+
+    Skill        Places  Volunteers  Reserves
+    driver            1           2         0
+    first aider       1           2         0
+    cook              3           4         0
+
+    Chance of opening      41.31%  exactly 4131/10000
+    Chance of not opening  58.69%  exactly 5869/10000
+
+    Skill in short supply  Chance  Share of closures
+    driver                 58.69%            100.00%
+    first aider            58.69%            100.00%
+    cook                   58.69%            100.00%
+    (Short means that one more person with the skill would fill another place.
+    Several skills can be short at once.)
+
+    The roster lists no reserves.
+
+    """
+  with_tool(() => {
+    expect run_command("-", input: input) == CommandResult { stdout }
+  })
+}
+
+test "every role is shown, and a skill counts once whatever the chance or ride" with scenarios {
+  input = """
+    role washer: 0
+    role cook: 1
+    role driver: 1
+    volunteer Ann: 0%, cook, Cook, washer
+    reserve Bo: 3/4, cook, rides with Ann
+    """
+  stdout = """
+    Team as read: 1 volunteer and 1 reserve, including 1 passenger
+
+    Skill   Places  Volunteers  Reserves
+    washer       0           1         0
+    cook         1           1         1
+    driver       1           0         0
+
+    Chance of opening        0.00%  exactly 0
+    Chance of not opening  100.00%  exactly 1
+
+    Skill in short supply   Chance  Share of closures
+    cook                   100.00%            100.00%
+    driver                 100.00%            100.00%
+    (Short means that one more person with the skill would fill another place.
+    Several skills can be short at once.)
+
+    No single reserve would raise the chance of opening.
+
+    """
+  with_tool(() => {
+    expect run_command("-", input: input) == CommandResult { stdout }
+  })
+}
+
+test "joined files are read as one roster" with scenarios {
+  input = "\u{feff}role cook: 1\r\n\u{feff}# The people\r\n"
+    + "\u{feff}volunteer Ann: 50%, cook\r\nvolunteer Bo: 50%, cook\r\n"
+  stdout = """
+    Team as read: 2 volunteers and 0 reserves, including 0 passengers
+
+    Skill  Places  Volunteers  Reserves
+    cook        1           2         0
+
+    Chance of opening      75.00%  exactly 3/4
+    Chance of not opening  25.00%  exactly 1/4
+
+    Skill in short supply  Chance  Share of closures
+    cook                   25.00%            100.00%
+    (Short means that one more person with the skill would fill another place.
+    Several skills can be short at once.)
+
+    The roster lists no reserves.
+
+    """
+  with_tool(() => {
+    expect run_command("-", input: input) == CommandResult { stdout }
   })
 }

@@ -1,5 +1,6 @@
 // Writes what the command prints.
 import unicode { format_table }
+import ./as_read
 import ./chance { fraction, percentage }
 import ./forecast { Forecast }
 import ./names { printable }
@@ -15,7 +16,9 @@ const what_short_means = """
 pub fn write(team: Team) -> Text {
   advice = Advice.of(team)
   forecast = advice.without_reserve
-  [chances(forecast), shortages(team, forecast), suggestion(team, advice)].join("\n")
+  var parts = as_read.describe(team)
+  parts.append([chances(forecast), shortages(team, forecast), suggestion(team, advice)])
+  parts.join("\n")
 }
 
 fn chances(forecast: Forecast) -> Text {

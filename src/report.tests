@@ -22,6 +22,19 @@ test "it says why no reserve is suggested" {
     .ends_with("\n\nNo single reserve would raise the chance of opening.\n")
 }
 
+test "a team of nobody, or of a thousand, is counted in plain figures" {
+  expect report_on("role cook: 0")
+    .starts_with("Team as read: 0 volunteers and 0 reserves, including 0 passengers\n\n")
+  people = List.filled_by(1000, at => "volunteer p{at}: 100%, cook\n").join("")
+  expect report_on("role cook: 1\n{people}").starts_with("""
+    Team as read: 1000 volunteers and 0 reserves, including 0 passengers
+
+    Skill  Places  Volunteers  Reserves
+    cook        1        1000         0
+
+    """)
+}
+
 test "a name can't send commands to the terminal" {
   expect not report_on("role \u{1b}c: 1\nreserve \u{1b}[2J: 90%, \u{1b}c").contains("\u{1b}")
 }
