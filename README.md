@@ -53,6 +53,8 @@ And it prints:
     Jo              9.67%             82.64%  exactly 8263917/10000000
 
 Check the team at the top, since a line or a skill that's left out still makes a valid roster.
+Anyone whose ride depends on a reserve gets a line there, such as `Quin can only come if Mo is
+invited.` Only one reserve is invited, so if Quin is a reserve too, inviting Quin never helps.
 
 ## The roster
 - `role NAME: COUNT` says how many people a role takes. Give 0 for one that this shift doesn't need.

@@ -4,7 +4,9 @@ import ./names { printable }
 import ./team { Team }
 
 // The parts that a report begins with.
-pub fn describe(team: Team) -> List<Text> { [head_counts(team), skill_counts(team)] }
+pub fn describe(team: Team) -> List<Text> {
+  [head_counts(team), skill_counts(team), dependents(team)].filter(text => not text.is_empty())
+}
 
 fn head_counts(team: Team) -> Text {
   volunteers = counted(team.people.count(person => not person.is_reserve), "volunteer")
@@ -25,4 +27,31 @@ fn skill_counts(team: Team) -> Text {
   }
 
   format_table(rows, [:left, :right, :right, :right])
+}
+
+// Has a line for each person whose ride depends on a reserve, in the roster's order.
+fn dependents(team: Team) -> Text {
+  var lines = List<(Int, Text)>()
+  for at, depends_on in nearest_reserves(team) {
+    reserve = team.people[depends_on else continue]
+    person = team.people[at]
+    line = "{printable(person.name)} can only come if {printable(reserve.name)} is invited.\n"
+    lines.push((person.line, line))
+  }
+
+  lines.sort_by(each => each.0)
+  lines.map(each => each.1).join("")
+}
+
+// For each person, the position of the first reserve among their ride, their ride's ride and so on.
+fn nearest_reserves(team: Team) -> List<Int?> {
+  var nearest = List<Int?>()
+  for person in team.people {
+    nearest.push(match person.ride {
+      none => none
+      some(ride) => if team.people[ride].is_reserve { ride } else { nearest[ride] }
+    })
+  }
+
+  nearest
 }

@@ -106,6 +106,15 @@ fn Roster.as_read(self) -> List<Text> {
     lines.push("Skill {role} {@needs[role]} {able(volunteers, role)} {able(reserves, role)}")
   }
 
+  for line in @lines {
+    :member(at) = line else continue
+    var ride = @members[at].ride
+    while ride is some(other) and not @members[other].is_reserve { ride = @members[other].ride }
+    if ride is some(reserve) {
+      lines.push("Person {at} can only come if Person {reserve} is invited.")
+    }
+  }
+
   lines
 }
 

@@ -203,6 +203,41 @@ test "every role is shown, and a skill counts once whatever the chance or ride" 
   })
 }
 
+test "each person whose ride depends on a reserve is told which" with scenarios {
+  input = """
+    role cook: 1
+    reserve Zed: 100%, cook, rides with quin
+    reserve Quin: 90%, cook, rides with Vi
+    volunteer Vi: 50%, rides with MO
+    reserve Mo: 80%
+    volunteer Ann: 50%, cook
+    """
+  stdout = """
+    Team as read: 2 volunteers and 3 reserves, including 3 passengers
+
+    Skill  Places  Volunteers  Reserves
+    cook        1           1         2
+
+    Zed can only come if Quin is invited.
+    Quin can only come if Mo is invited.
+    Vi can only come if Mo is invited.
+
+    Chance of opening      50.00%  exactly 1/2
+    Chance of not opening  50.00%  exactly 1/2
+
+    Skill in short supply  Chance  Share of closures
+    cook                   50.00%            100.00%
+    (Short means that one more person with the skill would fill another place.
+    Several skills can be short at once.)
+
+    No single reserve would raise the chance of opening.
+
+    """
+  with_tool(() => {
+    expect run_command("-", input: input) == CommandResult { stdout }
+  })
+}
+
 test "joined files are read as one roster" with scenarios {
   input = "\u{feff}role cook: 1\r\n\u{feff}# The people\r\n"
     + "\u{feff}volunteer Ann: 50%, cook\r\nvolunteer Bo: 50%, cook\r\n"

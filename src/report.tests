@@ -46,7 +46,11 @@ test "a name with a direction mark is printed as it's read" {
 }
 
 fn report_hiding(hidden: Str) -> Text {
-  report_on("role {hidden} c{hidden}ook: 1\nreserve {hidden}Ann {hidden} Lee{hidden}: 90%, cook")
+  report_on("""
+    role {hidden} c{hidden}ook: 1
+    reserve {hidden}Ann {hidden} Lee{hidden}: 90%, cook
+    volunteer B{hidden}o: 50%, rides with ann lee
+    """)
 }
 
 test "no control character or direction mark in a name changes what's printed" {

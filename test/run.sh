@@ -55,6 +55,16 @@ expect_line '^driver +50\.00% +66\.67%$'
 expect_line '^Chance of opening +70\.00%  exactly 7/10$'
 [ "$(grep -cE '^r[0-9]+ +30\.00% +100\.00%$' out)" = 201 ]
 
+# Everyone in a chain of 2,000 rides, which is listed backward, depends on the reserve at its head.
+{
+  echo "role cook: 1"
+  for i in $(seq 2000 -1 1); do echo "volunteer p$i: 100%, cook, rides with p$((i - 1))"; done
+  echo "reserve p0: 50%"
+} | "$PROGRAM" - > out
+expect_line '^Team as read: 2000 volunteers and 1 reserve, including 2000 passengers$'
+grep ' can only come ' out > dependents
+seq 2000 -1 1 | sed 's/.*/p& can only come if p0 is invited./' | cmp - dependents
+
 # A mistake exits with 1, and prints no answer.
 code=0
 echo "role cook: many" | "$PROGRAM" - > out 2> err || code=$?
