@@ -121,8 +121,13 @@ One step of reading is proved too. When it puts each ride before their passenger
 once, with their own chance, skills and ride. That it ends, and refuses only rides that go round in
 a circle, is only tested.
 
-The proofs stop at the exact numbers, before they're rounded or printed. They say nothing about how
-long the work takes.
+So is how the command puts those steps together, at any memory limit:
+- If it answers and exits with 0, its output is the whole text of a report, and that report is on
+  the team that was read. It never gives up for memory once it has begun to print.
+- If reading finds a mistake, it exits with 1. The memory limit only applies after that.
+
+Nothing is proved about how a report's text is written from the team and its exact numbers, or about
+how much time and memory the work takes.
 
 ## What's checked at run time
 As a team is built, the command checks that each chance is from 0% to 100%, that no role takes fewer

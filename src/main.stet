@@ -42,6 +42,20 @@ fn quit_if_memory_passes(limit: Megabytes) {
 }
 
 fn main() -> u8 {
+  // Whatever the memory limit, an answer is a whole report, and it's on the team that was read.
+  claim if result == 0 {
+    cli.read failed or any report.write(_) returned whole { io.printed() == whole.bytes }
+  }
+
+  claim before report.write(shown) { roster.parse returned shown }
+
+  // A mistake in the roster exits with 1, and is never taken for a team that's too large.
+  claim cli.read failed or (result == 1) == (roster.parse failed)
+  claim before quit_if_memory_passes(_) { roster.parse returned _ }
+
+  // Once it has begun to print, the only error is that the output was lost.
+  claim before report_error(code, _) { code == 3 or not io.with_stdout called }
+
   options = cli.read<Options>("covered") catch e { return cli.report(e) }
   input = io.reader_or_stdin(options.roster.path()).read_all() catch e {
     return report_error(2, "{e}")
