@@ -81,12 +81,12 @@ work won't fit, it prints no report, says why in one line and exits with 4. It n
   very long names, can reach about twice the limit. A team that needs almost exactly the limit may
   be answered on one run and refused on the next.
 - The roster is always read to its end first, whatever the limit, so that a mistake is found.
-  That takes about 12 times the file's size, or 170 MB for half a million people.
+  That takes about 15 times the file's size, or 200 MB for half a million people.
 - Give no more than the machine has free. If that runs out first, the command can't stop cleanly.
 
-The default is enough for about 25 volunteers. Time and memory grow quickly with the number of
-places and the variety of people's skills. These teams had one to four skills each, chosen at
-random, and another team of the same size may take several times as long.
+The default is usually enough for 20 volunteers, and for some teams of 25. Time and memory grow
+quickly with the number of places and the variety of people's skills. These teams had one to four
+skills each, chosen at random, and another team of the same size may take several times as much.
 
 | Volunteers | Reserves | Roles | Places | Time | Memory |
 |-:|-:|-:|-:|-:|-:|
