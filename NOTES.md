@@ -1,29 +1,33 @@
 # Notes
 
 ## Open questions
-- **Should the memory limit cover reading the roster too?** It doesn't, because a mistake has to
-  exit with 1 whatever the team's size, and it may be on the last line. That only matters for a file
-  of many megabytes, or input that never ends. Covering it would make some mistakes exit with 4.
+None.
 
 ## Rules that must always hold
 1. One person never fills two roles at once.
 2. Passengers are absent whenever their ride is.
-3. The chance of opening is exact: it counts every turnout that can fill the roles, and no other.
+3. The chance of opening is exact, whoever is invited: it counts every turnout that can fill the
+   roles, and no other.
 4. The covered and uncovered chances total one.
 5. The suggested reserve raises the exact chance at least as much as any other.
 6. A mistake in the roster is refused, and never quietly changes the answer.
 7. The chance of each shortage is exact, and is never more than the chance of not opening.
 8. The team that's shown is the team that the chances were worked out for.
 9. The memory limit never changes an answer: the whole exact report is printed, or none of it.
+10. The suggested group really reaches the target. No smaller group does, and none of its size has a
+    higher chance.
+11. A target is only called out of reach if no group reaches it.
 
 ## Other rules
 - Nobody is refused by head count, and nothing is estimated. An MB is 1,048,576 bytes.
+- Reading the roster is outside the memory limit, so a mistake exits with 1 whatever the team's size.
+  All the work after that is inside it, including a target's.
 - People cancel independently, apart from rides.
 - A passenger's chance is the chance that they come if their ride does.
 - A skill is short if one more person with it would fill another place. If the only driver is also
   the only first aider, both are short.
-- Only people whom the roster lists as reserves are invited, one at a time. A reserve may cancel
-  like anyone else.
+- Only people whom the roster lists as reserves are invited: one at a time in the ranking, and any
+  set of them together for a target. A reserve may cancel like anyone else.
 - Rule 6 can't catch a slip that leaves a valid roster: a wrong number, a skill or a line that's
   left out, a file that's cut short, or someone who is listed again under another name (`Ann` and
   `Anne`, `José` and `JOSE`, or with a look-alike letter from another alphabet). So every report
@@ -36,7 +40,8 @@
   first reserve that you reach by going to their ride, then their ride's ride, and so on.
 - A tie between reserves, or between shortages, goes to whichever the roster lists first.
 - A passenger may have passengers of their own. Rides that go round in a circle are refused.
-- Someone who rides with a reserve only comes if that reserve is the one invited.
+- Someone who rides with a reserve only comes if that reserve is invited. If they're both reserves,
+  both count toward a group's size.
 - A skill that isn't a role is refused, since it's probably misspelled. So are a name that's listed
   twice, a ride who isn't listed, a second ride and a roster with no roles. A skill that's repeated
   counts once.
@@ -54,3 +59,10 @@
 - Percentages are rounded to two places, with halves to even. Only a sure thing is shown as 0.00% or
   100.00%, and anything else that close as <0.01% or >99.99%.
 - A reserve's gain is in percentage points.
+- A target is written like a chance in the roster. It's reached by an equal or higher exact chance.
+- To break a tie between groups of one size, each is listed in the roster's order. At the first place
+  where they differ, the person listed earlier wins.
+- A target's table has the best group of each size up to the suggested one, apart from a size that's
+  no better than a smaller one, or than inviting nobody. Its gains are over inviting nobody.
+- A target that's out of reach shows the shortages with every reserve invited, as shares of the
+  closures that remain. It still exits with 0.
