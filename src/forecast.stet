@@ -19,10 +19,10 @@ pub spec fn all_cases(people: [Person]) -> Int {
 }
 
 // In how many of those cases the shift opens.
-pub spec fn covered_cases(team: Team, invited: Int?) -> Int { cases_of(team, invited, :opens) }
+pub spec fn covered_cases(team: Team, invited: [Int]) -> Int { cases_of(team, invited, :opens) }
 
 // In how many of them one more person with this skill would fill one more place.
-pub spec fn short_cases(team: Team, invited: Int?, role: Int) -> Int {
+pub spec fn short_cases(team: Team, invited: [Int], role: Int) -> Int {
   cases_of(team, invited, :short_of(role))
 }
 
@@ -35,7 +35,7 @@ spec fn happens(outcome: Outcome, needs: [Int], crew: [Skills]) -> Bool {
   }
 }
 
-spec fn cases_of(team: Team, invited: Int?, outcome: Outcome) -> Int {
+spec fn cases_of(team: Team, invited: [Int], outcome: Outcome) -> Int {
   cases_from(team.people, invited, outcome, 0, team.roles.map(role => role.need), [], [])
 }
 
@@ -43,7 +43,7 @@ spec fn cases_of(team: Team, invited: Int?, outcome: Outcome) -> Int {
 // before `at`, `crew` came and `absent` didn't.
 spec fn cases_from(
   people: [Person],
-  invited: Int?,
+  invited: [Int],
   outcome: Outcome,
   at: Int,
   needs: [Int],
@@ -53,7 +53,7 @@ spec fn cases_from(
   decreases people.size - at
 
   person = people.get(at) else return if happens(outcome, needs, crew) { 1 } else { 0 }
-  comes = cases_present(person, invited == at, absent)
+  comes = cases_present(person, invited.has(at), absent)
   if_present = cases_from(people, invited, outcome, at + 1, needs, crew + [person.skills], absent)
   if_absent = cases_from(people, invited, outcome, at + 1, needs, crew, absent + [at])
   comes * if_present + (person.attendance.out_of - comes) * if_absent
@@ -93,8 +93,8 @@ type Turnout {
 
 type Weights = Map<Turnout, Integer>
 
-// `invited` is the position of the one reserve who is asked to come, if any.
-pub fn Forecast.of(team: Team, invited: Int?) -> Forecast {
+// `invited` has the positions of the reserves who are asked to come.
+pub fn Forecast.of(team: Team, invited: [Int]) -> Forecast {
   // The chance of opening is exact.
   claim result.covered.value() == covered_cases(team, invited)
   claim result.total.value() == all_cases(team.people)
@@ -155,7 +155,7 @@ pub fn Forecast.of(team: Team, invited: Int?) -> Forecast {
 
 // The weight of the covered turnouts alone. It's usually much less work than a forecast, which has
 // to follow a turnout that can't open to the end, to see what it's short of.
-pub fn covered_weight(team: Team, invited: Int?) -> Integer {
+pub fn covered_weight(team: Team, invited: [Int]) -> Integer {
   claim result.value() == covered_cases(team, invited)
   claim never panics except ["deep recursion"]
   claim terminates
@@ -182,7 +182,7 @@ fn before_anyone(team: Team) -> Weights {
 }
 
 // Drops the turnouts that would have more places than people even if everyone from `from` on came.
-fn drop_hopeless(team: Team, invited: Int?, from: Int, edit weights: Weights) {
+fn drop_hopeless(team: Team, invited: [Int], from: Int, edit weights: Weights) {
   proved require 0 <= from <= team.people.size and have_every_role(team, weights)
   claim have_every_role(team, weights)
 
@@ -198,13 +198,13 @@ fn drop_hopeless(team: Team, invited: Int?, from: Int, edit weights: Weights) {
   weights.retain((turnout, _) => turnout.shortfall.has_enough_with(still_to_come))
 }
 
-fn count_expected(people: [Person], invited: Int?, from: Int) -> Int {
+fn count_expected(people: [Person], invited: [Int], from: Int) -> Int {
   proved require 0 <= from <= people.size
   claim result == expected_from(people, invited, from)
 
   var count = 0
   for at in reverse from..people.size {
-    if not people[at].is_reserve or invited == at { count += 1 }
+    if not people[at].is_reserve or invited.has(at) { count += 1 }
   }
 
   count
@@ -223,7 +223,7 @@ fn weight_covered(weights: Weights) -> Integer {
 }
 
 // Splits each turnout by whether the person at this position comes.
-fn weigh_person(team: Team, invited: Int?, at: Int, weights: Weights) -> Weights {
+fn weigh_person(team: Team, invited: [Int], at: Int, weights: Weights) -> Weights {
   require 0 <= at < team.people.size
   proved require have_every_role(team, weights)
   claim have_every_role(team, result)
@@ -257,7 +257,7 @@ fn weigh_person(team: Team, invited: Int?, at: Int, weights: Weights) -> Weights
 // Shares out one turnout's weight between the turnouts that it can lead to.
 fn split(
   team: Team,
-  invited: Int?,
+  invited: [Int],
   at: Int,
   turnout: Turnout,
   weight: Integer,
@@ -278,7 +278,7 @@ fn split(
   claim if none_is_negative(old next) and weight.value() >= 0 { none_is_negative(next) }
 
   person = team.people[at]
-  comes = ways_to_come(person, invited == at, turnout.absent_rides)
+  comes = ways_to_come(person, invited.has(at), turnout.absent_rides)
   stays_away = person.attendance.out_of - comes
   if comes > 0 {
     present = Turnout {
@@ -332,7 +332,7 @@ fn ways_to_come(person: Person, is_invited: Bool, absent_rides: [Int]) -> Int {
 fn add_weight(edit weights: Weights, turnout: Turnout, weight: Integer) {
   claim total_weight(weights) == total_weight(old weights) + weight.value()
   claim every people: List<Person> {
-    every invited: Int? {
+    every invited: List<Int> {
       every at: Int {
         every outcome: Outcome {
           outcome_weight(people, invited, outcome, at, weights)

@@ -1,9 +1,13 @@
 import ./model
 import ./samples { team_of, team_of_members, volunteer }
 
-fn chance(team: Team, invited: Int? = none) -> Text {
+fn chance(team: Team, invited: [Int] = []) -> Text {
   forecast = Forecast.of(team, invited)
   "{forecast.covered}/{forecast.total}"
+}
+
+fn positions_of(flags: [Bool]) -> List<Int> {
+  List.filled_by(flags.size, at => at).filter(at => flags[at])
 }
 
 test "two drivers who travel apart are safer than two who share a ride" {
@@ -20,7 +24,14 @@ test "a reserve and their passengers only come if the reserve is invited" {
   reserve = Person { ..volunteer(1, 2, []), is_reserve: true }
   team = team_of([1], [reserve, volunteer(1, 1, [0], ride: 0)])
   expect chance(team) == "0/2"
-  expect chance(team, 0) == "1/2"
+  expect chance(team, [0]) == "1/2"
+}
+
+test "a reserve who rides with a reserve only comes if both are invited" {
+  ride = Person { ..volunteer(1, 2, []), is_reserve: true }
+  team = team_of([1], [ride, Person { ..volunteer(2, 3, [0], ride: 0), is_reserve: true }])
+  expect chance(team, [0]) == "0/6" and chance(team, [1]) == "0/6"
+  expect chance(team, [0, 1]) == "2/6"
 }
 
 test "with nobody on the team, a shift only opens if it needs nobody" {
@@ -29,15 +40,19 @@ test "with nobody on the team, a shift only opens if it needs nobody" {
 }
 
 test "a chance that's too close to one for a float is still exact" {
-  forecast = Forecast.of(team_of([1], List.filled(100, volunteer(9, 10, [0]))), none)
+  forecast = Forecast.of(team_of([1], List.filled(100, volunteer(9, 10, [0]))), [])
   expect forecast.total == Integer.from_int(10).pow(100)
   expect forecast.uncovered == Integer.from_int(1)
 }
 
-test "every chance matches the model" (wanted: [model.Need; 4], drawn: List<model.Member>) {
+test "every chance matches the model, whoever is invited" (
+  wanted: [model.Need; 4],
+  drawn: List<model.Member>,
+  is_asked: [Bool; 6],
+) {
   needs = wanted.map(need => Int(need))
   members = drawn.first_items(6)
-  invited = members.find_where(member => member.is_reserve)
+  invited = positions_of(is_asked)
   forecast = Forecast.of(team_of_members(needs, members), invited)
   odds = model.odds(needs, members, invited)
 
@@ -50,9 +65,10 @@ test "every chance matches the model" (wanted: [model.Need; 4], drawn: List<mode
 test "dropping hopeless turnouts gives the full forecast's chance" (
   wanted: [model.Need; 4],
   drawn: List<model.Member>,
+  is_asked: [Bool; 12],
 ) {
   team = team_of_members(wanted.map(need => Int(need)), drawn.first_items(12))
-  for invited in 0..team.people.size {
+  for invited in List.filled_by(team.people.size, at => copy [at][..]) + [positions_of(is_asked)] {
     expect covered_weight(team, invited) == Forecast.of(team, invited).covered
   }
 }
@@ -60,6 +76,6 @@ test "dropping hopeless turnouts gives the full forecast's chance" (
 test "a turnout is kept while the invited reserve could still fill its last place" {
   reserve = Person { ..volunteer(1, 2, [0]), is_reserve: true }
   team = team_of([2], [volunteer(1, 1, [0]), volunteer(0, 1, [0]), reserve])
-  expect covered_weight(team, 2).to_int() == 1
-  expect covered_weight(team, none).is_zero()
+  expect covered_weight(team, [2]).to_int() == 1
+  expect covered_weight(team, []).is_zero()
 }

@@ -91,7 +91,7 @@ pub fn ride_of(members: [Member], at: Int) -> Int? {
 pub data Odds { total: Int = 0, covered: Int = 0, short: [Int; 4] = [0; 4] }
 
 // Goes through every set of people who are willing to come.
-pub fn odds(needs: [Int], members: [Member], invited: Int?) -> Odds {
+pub fn odds(needs: [Int], members: [Member], invited: [Int]) -> Odds {
   var sums = Odds {}
   for willing in 0..(1 << members.size) {
     var weight = 1, crew = List<List<Int>>()
@@ -111,8 +111,8 @@ pub fn odds(needs: [Int], members: [Member], invited: Int?) -> Odds {
   sums
 }
 
-fn arrives(members: [Member], invited: Int?, willing: Int, at: Int) -> Bool {
-  if ((willing >> at) & 1) == 0 or (members[at].is_reserve and invited != at) { return false }
+fn arrives(members: [Member], invited: [Int], willing: Int, at: Int) -> Bool {
+  if ((willing >> at) & 1) == 0 or (members[at].is_reserve and not invited.has(at)) { return false }
   ride = ride_of(members, at) else return true
   arrives(members, invited, willing, ride)
 }

@@ -18,18 +18,16 @@ spec fn is_exact(team: Team, invitation: Invitation) -> Bool {
   team.people.get(invitation.reserve) is some(person)
     and person.is_reserve
     and invitation.line == person.line
-    and invitation.covered.value() == covered_cases(team, invitation.reserve)
+    and invitation.covered.value() == covered_cases(team, [invitation.reserve])
 }
 
 // `best` beats inviting nobody, and no reserve beats it. If it's none, then
 // none of them beats inviting nobody.
 spec fn is_best(team: Team, best: Invitation?) -> Bool {
-  highest = covered_cases(team, best?.reserve)
-  (if best is some(chosen) {
-    is_exact(team, chosen) and highest > covered_cases(team, none)
-  })
+  highest = covered_cases(team, if best is some(top) { [top.reserve] } else { [] })
+  (if best is some(chosen) { is_exact(team, chosen) and highest > covered_cases(team, []) })
     and every other, person in team.people {
-      if person.is_reserve { covered_cases(team, other) <= highest }
+      if person.is_reserve { covered_cases(team, [other]) <= highest }
     }
 }
 
@@ -55,11 +53,11 @@ spec fn is_ranked(invitations: [Invitation]) -> Bool {
 }
 
 pub fn Advice.of(team: Team) -> Advice {
-  claim result.without_reserve.covered.value() == covered_cases(team, none)
+  claim result.without_reserve.covered.value() == covered_cases(team, [])
   claim result.without_reserve.total.value() == all_cases(team.people)
   claim result.without_reserve.short.size == team.roles.size
   claim every role, weight in result.without_reserve.short {
-    weight.value() == short_cases(team, none, role)
+    weight.value() == short_cases(team, [], role)
   }
 
   claim lists_reserves_before(team, result.invitations, team.people.size)
@@ -72,7 +70,7 @@ pub fn Advice.of(team: Team) -> Advice {
   claim never panics except ["deep recursion"]
   claim terminates
 
-  without_reserve = Forecast.of(team, none)
+  without_reserve = Forecast.of(team, [])
   unranked = invite_each(team)
   invitations = ranked(unranked)
   proof top_is_highest(team, invitations)
@@ -86,7 +84,7 @@ fn invite_each(team: Team) -> List<Invitation> {
   var invitations = List<Invitation>()
   for reserve, person in team.people {
     if person.is_reserve {
-      covered = covered_weight(team, reserve)
+      covered = covered_weight(team, [reserve])
       invitations.push(Invitation { reserve, line: person.line, covered })
     }
   }
@@ -120,7 +118,7 @@ proof fn top_is_highest(team: Team, invitations: [Invitation]) {
   require lists_reserves_before(team, invitations, team.people.size), is_ranked(invitations)
   claim every at, person in team.people {
     if person.is_reserve {
-      invitations.first() is some(top) and covered_cases(team, at) <= top.covered.value()
+      invitations.first() is some(top) and covered_cases(team, [at]) <= top.covered.value()
     }
   } by {
     count_range(invitations, each => each.reserve == at)

@@ -48,9 +48,9 @@ test "nobody is suggested if no one reserve would help" {
 test "the best reserve is the model's" (wanted: [Bool; 4], drawn: List<model.Member>) {
   needs = wanted.map(is_wanted => if is_wanted { 1 } else { 0 })
   members = drawn.first_items(5)
-  var best: Int? = none, highest = model.odds(needs, members, none).covered
+  var best: Int? = none, highest = model.odds(needs, members, []).covered
   for at in 0..members.size {
-    covered = model.odds(needs, members, at).covered
+    covered = model.odds(needs, members, [at]).covered
     if covered > highest { (best, highest) = (at, covered) }
   }
 
@@ -58,7 +58,7 @@ test "the best reserve is the model's" (wanted: [Bool; 4], drawn: List<model.Mem
   expect advice.best?.reserve == best
   expect advice.invitations.size == members.count(member => member.is_reserve)
   for invitation in advice.invitations {
-    expect invitation.covered.to_int() == model.odds(needs, members, invitation.reserve).covered
+    expect invitation.covered.to_int() == model.odds(needs, members, [invitation.reserve]).covered
   }
 }
 

@@ -18,7 +18,7 @@ spec fn have_every_role(team: Team, weights: Weights) -> Bool {
 // In how many cases of the people from `at` on this turnout has the outcome.
 spec fn prospects(
   people: [Person],
-  invited: Int?,
+  invited: [Int],
   outcome: Outcome,
   at: Int,
   turnout: Turnout,
@@ -32,7 +32,7 @@ spec fn prospects(
 // changes it.
 spec fn outcome_weight(
   people: [Person],
-  invited: Int?,
+  invited: [Int],
   outcome: Outcome,
   at: Int,
   weights: Weights,
@@ -42,7 +42,7 @@ spec fn outcome_weight(
 
 spec fn outcome_weight_of(
   people: [Person],
-  invited: Int?,
+  invited: [Int],
   outcome: Outcome,
   at: Int,
   entries: [MapEntry<Turnout, Integer>],
@@ -60,7 +60,7 @@ spec fn strand_the_same(people: [Person], at: Int, absent: [Int], other: [Int]) 
 // Two turnouts that are alike, and strand the same passengers, have the same prospects.
 proof fn same_prospects(
   people: [Person],
-  invited: Int?,
+  invited: [Int],
   outcome: Outcome,
   at: Int,
   needs: [Int],
@@ -112,7 +112,7 @@ proof fn same_prospects(
 
 proof fn present_is_kept(
   people: [Person],
-  invited: Int?,
+  invited: [Int],
   outcome: Outcome,
   at: Int,
   was: Turnout,
@@ -146,7 +146,7 @@ proof fn present_is_kept(
 
 proof fn absent_is_kept(
   people: [Person],
-  invited: Int?,
+  invited: [Int],
   outcome: Outcome,
   at: Int,
   was: Turnout,
@@ -175,14 +175,14 @@ proof fn absent_is_kept(
 
 proof fn prospects_split(
   people: [Person],
-  invited: Int?,
+  invited: [Int],
   outcome: Outcome,
   at: Int,
   turnout: Turnout,
 ) {
   require 0 <= at < people.size
 
-  spec comes = cases_present(people[at], invited == at, turnout.absent_rides)
+  spec comes = cases_present(people[at], invited.has(at), turnout.absent_rides)
   claim prospects(people, invited, outcome, at, turnout)
     == comes * prospects_if_present(people, invited, outcome, at, turnout)
       + (people[at].attendance.out_of - comes) * prospects_if_absent(
@@ -192,7 +192,7 @@ proof fn prospects_split(
 
 spec fn prospects_if_present(
   people: [Person],
-  invited: Int?,
+  invited: [Int],
   outcome: Outcome,
   at: Int,
   turnout: Turnout,
@@ -207,7 +207,7 @@ spec fn prospects_if_present(
 
 spec fn prospects_if_absent(
   people: [Person],
-  invited: Int?,
+  invited: [Int],
   outcome: Outcome,
   at: Int,
   turnout: Turnout,
@@ -225,7 +225,7 @@ spec fn prospects_if_absent(
   )
 }
 
-proof fn final_prospects(people: [Person], invited: Int?, outcome: Outcome, turnout: Turnout) {
+proof fn final_prospects(people: [Person], invited: [Int], outcome: Outcome, turnout: Turnout) {
   claim prospects(people, invited, outcome, people.size, turnout)
     == if happens(outcome, turnout.shortfall.needs, turnout.shortfall.helpers) { 1 } else { 0 }
 }
@@ -239,7 +239,7 @@ proof fn adds_to_every_count(
   require sum.value()
     == extra + if map_get(entries, turnout) is some(was) { was.value() } else { 0 }
   claim every people: List<Person> {
-    every invited: Int? {
+    every invited: List<Int> {
       every at: Int {
         every outcome: Outcome {
           outcome_weight_of(people, invited, outcome, at, map_with_entry(entries, turnout, sum))
@@ -268,7 +268,7 @@ spec fn weight_lacking(entries: [MapEntry<Turnout, Integer>], role: Int) -> Int 
 
 proof fn final_shortage(
   people: [Person],
-  invited: Int?,
+  invited: [Int],
   entries: [MapEntry<Turnout, Integer>],
   role: Int,
 ) {
@@ -316,7 +316,7 @@ spec fn weight_open(entries: [MapEntry<Turnout, Integer>]) -> Int {
   })
 }
 
-proof fn final_cover(people: [Person], invited: Int?, entries: [MapEntry<Turnout, Integer>]) {
+proof fn final_cover(people: [Person], invited: [Int], entries: [MapEntry<Turnout, Integer>]) {
   claim weight_open(entries) == outcome_weight_of(people, invited, :opens, people.size, entries)
   decreases entries.size
 
@@ -326,15 +326,15 @@ proof fn final_cover(people: [Person], invited: Int?, entries: [MapEntry<Turnout
   }
 }
 
-// How many people from `at` on are volunteers, or the reserve who's invited.
-spec fn expected_from(people: [Person], invited: Int?, at: Int) -> Int {
+// How many people from `at` on are volunteers, or reserves who are invited.
+spec fn expected_from(people: [Person], invited: [Int], at: Int) -> Int {
   decreases people.size - at
 
   person = people.get(at) else return 0
-  Int(invited == at or not person.is_reserve) + expected_from(people, invited, at + 1)
+  Int(invited.has(at) or not person.is_reserve) + expected_from(people, invited, at + 1)
 }
 
-spec fn is_hopeful(people: [Person], invited: Int?, at: Int, turnout: Turnout) -> Bool {
+spec fn is_hopeful(people: [Person], invited: [Int], at: Int, turnout: Turnout) -> Bool {
   turnout.shortfall.helpers.size + expected_from(people, invited, at)
     >= turnout.shortfall.needs.sum()
 }
@@ -342,7 +342,7 @@ spec fn is_hopeful(people: [Person], invited: Int?, at: Int, turnout: Turnout) -
 // Each place takes a person, so a crew that can't grow large enough never opens.
 proof fn too_few_to_open(
   people: [Person],
-  invited: Int?,
+  invited: [Int],
   at: Int,
   needs: [Int],
   crew: [Skills],
@@ -354,7 +354,7 @@ proof fn too_few_to_open(
 
   if people.get(at) is some(person) {
     too_few_to_open(people, invited, at + 1, needs, crew, absent + [at])
-    if invited == at or not person.is_reserve {
+    if invited.has(at) or not person.is_reserve {
       too_few_to_open(people, invited, at + 1, needs, crew + [person.skills], absent)
     }
   } else if can_fill(needs, crew) {
@@ -364,7 +364,7 @@ proof fn too_few_to_open(
 
 proof fn only_the_hopeful_open(
   people: [Person],
-  invited: Int?,
+  invited: [Int],
   at: Int,
   entries: [MapEntry<Turnout, Integer>],
 ) {
