@@ -77,7 +77,7 @@ fn first_word(text: Str) -> (Text, Str) {
 }
 
 // A bare number is refused, since 1 could mean either 1% or certainty.
-fn parse_attendance(text: Str) -> Attendance {
+pub fn parse_attendance(text: Str) -> Attendance {
   (comes, out_of) = if text.strip_suffix("%") is some(percentage) {
     parse_percentage(percentage.trim())
   } else {

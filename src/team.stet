@@ -25,3 +25,8 @@ pub data Team { roles: List<Role>, people: List<Person> }
     }
 
 pub fn Team.needs(self) -> List<Int> { @roles.map(role => role.need) }
+
+// The positions of all the reserves.
+pub fn Team.reserves(self) -> List<Int> {
+  List.filled_by(@people.size, at => at).filter(at => @people[at].is_reserve)
+}
