@@ -16,7 +16,9 @@ fn head_counts(team: Team) -> Text {
 }
 
 // Unlike `with_noun`, this puts no commas in the number, since the report's others have none.
-fn counted(count: Int, noun: Str) -> Text { "{count} {noun}{if count == 1 { "" } else { "s" }}" }
+pub fn counted(count: Int, noun: Str) -> Text {
+  "{count} {noun}{if count == 1 { "" } else { "s" }}"
+}
 
 fn skill_counts(team: Team) -> Text {
   var rows: List<List<Text>> = [["Skill", "Places", "Volunteers", "Reserves"]]

@@ -6,6 +6,7 @@ import system
 import tasks
 import ./report
 import ./roster
+import ./target { Target }
 
 // Works out the exact chance that the volunteers who turn up can fill every role.
 //
@@ -18,12 +19,15 @@ import ./roster
 //   reserve Cy: 87.5%, cook
 data Options {
   roster: cli.FileOrDash,
+  target: Target?,  // find the fewest reserves to invite for this chance of opening, such as 90%
   memory: Megabytes = 2048,  // give up on a team that needs more memory than this
 }
 
 type Megabytes = Int where 50 <= it <= 1_000_000
 
-Options is cli.Cli { roster as "FILE", memory as "--memory MB" }
+Options is cli.Cli {
+  roster as "FILE", target as "--target CHANCE", memory as "--memory MB"
+}
 
 fn report_error(exit_code: u8, message: Str) -> u8 {
   io.report(exit_code, "covered: {system.unquoted_line(message)}")
@@ -44,10 +48,10 @@ fn quit_if_memory_passes(limit: Megabytes) {
 fn main() -> u8 {
   // Whatever the memory limit, an answer is a whole report, and it's on the team that was read.
   claim if result == 0 {
-    cli.read failed or any report.write(_) returned whole { io.printed() == whole.bytes }
+    cli.read failed or any report.write(_, _) returned whole { io.printed() == whole.bytes }
   }
 
-  claim before report.write(shown) { roster.parse returned shown }
+  claim before report.write(shown, _) { roster.parse returned shown }
 
   // A mistake in the roster exits with 1, and is never taken for a team that's too large.
   claim cli.read failed or (result == 1) == (roster.parse failed)
@@ -65,7 +69,7 @@ fn main() -> u8 {
 
   // The work pauses now and then to let its memory be checked, and prints nothing until it's done.
   text = tasks.cancel_when(
-    () => serving.yielding(() => report.write(team)),
+    () => serving.yielding(() => report.write(team, options.target)),
     () => quit_if_memory_passes(options.memory),
   )
 

@@ -1,10 +1,14 @@
 // Writes what the command prints.
+import big { Integer }
 import unicode { format_table }
 import ./as_read
 import ./chance { fraction, percentage }
 import ./forecast { Forecast }
+import ./groups { Group }
 import ./names { printable }
+import ./plan { Plan }
 import ./reserves { Advice }
+import ./target { Target }
 import ./team { Team }
 
 const what_short_means = """
@@ -13,11 +17,12 @@ const what_short_means = """
 
   """
 
-pub fn write(team: Team) -> Text {
+pub fn write(team: Team, target: Target?) -> Text {
   advice = Advice.of(team)
   forecast = advice.without_reserve
   var parts = as_read.describe(team)
   parts.append([chances(forecast), shortages(team, forecast), suggestion(team, advice)])
+  if target is some(wanted) { parts.push(way_to_reach(team, forecast, wanted)) }
   parts.join("\n")
 }
 
@@ -31,21 +36,24 @@ fn chances(forecast: Forecast) -> Text {
   format_table(rows, [:left, :right])
 }
 
-// Lists the skills that ever run short, with the most frequent first.
 fn shortages(team: Team, forecast: Forecast) -> Text {
   if forecast.uncovered.is_zero() { return "No skill can run short.\n" }
+  shortage_table("Skill in short supply", team, forecast) + what_short_means
+}
 
+// Lists the skills that ever run short, with the most frequent first.
+fn shortage_table(heading: Str, team: Team, forecast: Forecast) -> Text {
   var ranked = List.filled_by(team.roles.size, role => (role, copy forecast.short[role]))
   ranked.retain(((_, weight)) => not weight.is_zero())
   ranked.sort_with((a, b) => a.1.compare(b.1) > 0)
 
-  var rows: List<List<Text>> = [["Skill in short supply", "Chance", "Share of closures"]]
+  var rows: List<List<Text>> = [[heading, "Chance", "Share of closures"]]
   for (role, weight) in ranked {
     share = percentage(weight, forecast.uncovered)
     rows.push([printable(team.roles[role].name), percentage(weight, forecast.total), share])
   }
 
-  format_table(rows, [:left, :right, :right]) + what_short_means
+  format_table(rows, [:left, :right, :right])
 }
 
 // Names the best reserve, and then ranks them all.
@@ -53,17 +61,51 @@ fn suggestion(team: Team, advice: Advice) -> Text {
   if advice.invitations.is_empty() { return "The roster lists no reserves.\n" }
   best = advice.best else return "No single reserve would raise the chance of opening.\n"
 
-  Forecast { total, covered: before, .. } = advice.without_reserve
-  var rows: List<List<Text>> = [["If you invite", "Gain", "Chance of opening"]]
-  for invitation in advice.invitations {
+  singles =
+    advice.invitations.map(each => Group { reserves: [each.reserve], covered: each.covered })
+  ranking = gains_table("If you invite", team, advice.without_reserve, singles)
+  "Best reserve to invite: {names_of(team, [best.reserve])}\n\n{ranking}"
+}
+
+fn way_to_reach(team: Team, without_reserve: Forecast, target: Target) -> Text {
+  wanted = with_exact(Integer.from_int(target.part), Integer.from_int(target.whole))
+  answer: Text = match Plan.of(team, without_reserve, target) {
+    :already_met => "Already met, with no reserve.\n"
+    :invite(steps) => {
+      group = steps[steps.size - 1].reserves
+      gains = gains_table("Best group", team, without_reserve, steps)
+      "Invite {as_read.counted(group.size, "reserve")}: {names_of(team, group)}\n\n{gains}"
+    }
+    :out_of_reach(with_everyone) => {
+      highest = with_exact(with_everyone.covered, with_everyone.total)
+      still_short = shortage_table("Still in short supply", team, with_everyone)
+      "Out of reach. With every reserve invited: {highest}\n\n{still_short}"
+    }
+  }
+
+  "Target: {wanted}\n{answer}"
+}
+
+// Has a row for each group, with what it gains over inviting nobody.
+fn gains_table(heading: Str, team: Team, without_reserve: Forecast, groups: [Group]) -> Text {
+  Forecast { total, covered: before, .. } = without_reserve
+  var rows: List<List<Text>> = [[heading, "Gain", "Chance of opening"]]
+  for group in groups {
     rows.push([
-      printable(team.people[invitation.reserve].name),
-      percentage(invitation.covered.sub(before), total),
-      percentage(invitation.covered, total),
-      "exactly {fraction(invitation.covered, total)}",
+      names_of(team, group.reserves),
+      percentage(group.covered.sub(before), total),
+      percentage(group.covered, total),
+      "exactly {fraction(group.covered, total)}",
     ])
   }
 
-  name = printable(team.people[best.reserve].name)
-  "Best reserve to invite: {name}\n\n{format_table(rows, [:left, :right, :right])}"
+  format_table(rows, [:left, :right, :right])
+}
+
+fn names_of(team: Team, positions: [Int]) -> Text {
+  positions.map(at => printable(team.people[at].name)).join(", ")
+}
+
+fn with_exact(part: Integer, whole: Integer) -> Text {
+  "{percentage(part, whole)}, exactly {fraction(part, whole)}"
 }

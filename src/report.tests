@@ -1,6 +1,6 @@
 import ./roster
 
-fn report_on(text: Str) -> Text { write(roster.parse(text)) }
+fn report_on(text: Str) -> Text { write(roster.parse(text), none) }
 
 test "a shift that's sure to open has no shortages" {
   expect report_on("role cook: 1\nvolunteer Ann: 100%, cook").contains("No skill can run short.\n")

@@ -5,12 +5,12 @@ import ./roster_line
 
 pub data Target { part: Int, whole: Int } where 0 <= part <= whole and whole > 0
 
-Target is Shown {
+pub Target is Shown {
   fn text(self) -> Text { "{@part}/{@whole}" }
 }
 
 // It's written like a chance in the roster.
-Target is FromText {
+pub Target is FromText {
   misfit = "must be a chance from 0% to 100%, such as 90%, 87.5% or 2/3"
 
   fn read(text: Str) -> Target? {
