@@ -12,8 +12,9 @@ type Line = role(Int) | member(Int) | comment | blank
 
 pub type Roster { needs: List<Int>, members: List<Member>, lines: List<Line> }
 
-// It has up to six roles and nine people, in any order. A role takes up to four people.
-pub fn Roster.draw(edit rng: random.Rng) -> Roster {
+// It has up to six roles and nine people, in any order. A role takes up to four people. About
+// `reserve_thirds` in every three people are reserves.
+pub fn Roster.draw(edit rng: random.Rng, reserve_thirds: Int = 1) -> Roster {
   var needs = List.filled(1 + rng.below(6), 0), members = List<Member>()
   for _ in 0..(1 + rng.below(6)) {
     edit need = needs[rng.below(needs.size)]
@@ -22,7 +23,7 @@ pub fn Roster.draw(edit rng: random.Rng) -> Roster {
 
   for at in 0..max(rng.below(10), rng.below(10)) {
     member = Member {
-      is_reserve: rng.below(3) == 0,
+      is_reserve: rng.below(3) < reserve_thirds,
       comes: if rng.below(4) == 0 { 12 * rng.below(3) } else { 1 + rng.below(out_of) },
       skills: model.draw_skills(edit rng, needs.size),
       ride: if at > 0 and rng.below(3) == 0 { rng.below(at) } else { none },
@@ -82,7 +83,7 @@ fn member_line(at: Int, member: Member, edit rng: random.Rng) -> Text {
 // The lines that should be printed, with one space between columns and no blank lines.
 pub fn Roster.answer(self) -> List<Text> {
   total = out_of.pow(@members.size)
-  covered = @covered(none)
+  covered = @covered([])
   var lines: List<Text> = [
     "Chance of opening {with_exact(covered, total)}",
     "Chance of not opening {with_exact(total - covered, total)}",
@@ -125,27 +126,35 @@ fn able(members: [Member], role: Int) -> Int {
 fn Roster.shortages(self, covered: Int, total: Int) -> List<Text> {
   if covered == total { return ["No skill can run short."] }
 
+  var lines = @shortage_table("Skill in short supply", [], total)
+  lines.push("(Short means that one more person with the skill would fill another place.")
+  lines.push("Several skills can be short at once.)")
+  lines
+}
+
+fn Roster.shortage_table(self, heading: Str, invited: [Int], total: Int) -> List<Text> {
+  covered = @covered(invited)
   var short = List<(Int, Int)>()
   for line in @lines {
     :role(role) = line else continue
-    short.push((role, @weight_where(none, crew => model.is_short_by_counting(@needs, crew, role))))
+    short.push(
+      (role, @weight_where(invited, crew => model.is_short_by_counting(@needs, crew, role)))
+    )
   }
 
-  var lines: List<Text> = ["Skill in short supply Chance Share of closures"]
+  var lines: List<Text> = ["{heading} Chance Share of closures"]
   for (role, weight) in short.sorted_by(each => -each.1) {
     if weight == 0 { continue }
     lines.push("Skill {role} {percent(weight, total)} {percent(weight, total - covered)}")
   }
 
-  lines.push("(Short means that one more person with the skill would fill another place.")
-  lines.push("Several skills can be short at once.)")
   lines
 }
 
 fn Roster.suggestion(self, covered: Int, total: Int) -> List<Text> {
   var reserves = List<(Int, Int)>()
   for line in @lines {
-    if line is :member(at) and @members[at].is_reserve { reserves.push((at, @covered(at))) }
+    if line is :member(at) and @members[at].is_reserve { reserves.push((at, @covered([at]))) }
   }
 
   reserves.sort_by(each => -each.1)
@@ -165,12 +174,58 @@ fn Roster.suggestion(self, covered: Int, total: Int) -> List<Text> {
   lines
 }
 
-fn Roster.covered(self, invited: Int?) -> Int {
+// Draws a target that some group meets exactly, or misses or passes by the least amount.
+pub fn Roster.draw_target(self, edit rng: random.Rng) -> (Int, Int) {
+  total = out_of.pow(@members.size)
+  group = @reserves().filter(_ => rng.below(4) > 0)
+  ((@covered(group) + rng.below(3) - 1).clamp(0, total), total)
+}
+
+// The lines that should follow the others, if the target is `part / total`.
+pub fn Roster.target_answer(self, part: Int, total: Int) -> List<Text> {
+  heading = "Target: {with_exact(part, total).replace("% ", "%, ")}"
+  before = @covered([])
+  if before >= part { return [heading, "Already met, with no reserve."] }
+
+  reserves = @reserves()
+  var rows: List<Text> = ["Best group Gain Chance of opening"], highest = before
+  for size in 1..=reserves.size {
+    ranked = choices(reserves, size).map(group => (copy group, @covered(group)))
+    (group, weight) = ranked.sorted_by(each => -each.1)[0]
+    names = group.map(at => "Person {at}").join(", ")
+    if weight > highest {
+      rows.push("{names} {percent(weight - before, total)} {with_exact(weight, total)}")
+      highest = weight
+    }
+
+    if weight >= part {
+      return [heading, "Invite {size.with_noun("reserve")}: {names}"] + rows
+    }
+  }
+
+  with_everyone = with_exact(@covered(reserves), total).replace("% ", "%, ")
+  [heading, "Out of reach. With every reserve invited: {with_everyone}"]
+    + @shortage_table("Still in short supply", reserves, total)
+}
+
+// In the roster's order.
+fn Roster.reserves(self) -> List<Int> {
+  @lines.filter_map(line => if line is :member(at) and @members[at].is_reserve { at } else { none })
+}
+
+// Every way to choose this many items, with those that have the earliest items first.
+fn choices(items: [Int], count: Int) -> List<List<Int>> {
+  if count == 0 { return [[]] }
+  first = items.first() else return []
+  choices(items[1..], count - 1).map(others => [first] + others) + choices(items[1..], count)
+}
+
+fn Roster.covered(self, invited: [Int]) -> Int {
   @weight_where(invited, crew => model.gaps_by_counting(@needs, crew) == 0)
 }
 
 // Goes through every set of people who are willing to come, and adds up those whose crew counts.
-fn Roster.weight_where(self, invited: Int?, counts: fn([model.SkillBits]) -> Bool) -> Int {
+fn Roster.weight_where(self, invited: [Int], counts: fn([model.SkillBits]) -> Bool) -> Int {
   var sum = 0
   for willing in 0..(1 << @members.size) {
     var weight = 1, arrives = List<Bool>(), crew = List<model.SkillBits>()
@@ -178,7 +233,7 @@ fn Roster.weight_where(self, invited: Int?, counts: fn([model.SkillBits]) -> Boo
       is_willing = ((willing >> at) & 1) == 1
       weight *= if is_willing { member.comes } else { out_of - member.comes }
       has_a_way_there = member.ride.map(ride => arrives[ride]) else true
-      arrives.push(is_willing and has_a_way_there and (invited == at or not member.is_reserve))
+      arrives.push(is_willing and has_a_way_there and (invited.has(at) or not member.is_reserve))
       if arrives[at] { crew.push(model.bits_of(member.skills)) }
     }
 

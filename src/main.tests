@@ -55,11 +55,29 @@ test "a drawn roster prints the model's answer, to the last figure" (seed: u64) 
   var rng = random.new(seed)
   drawn = Roster.draw(edit rng)
   input = drawn.text(edit rng)
+  expect_lines("-", input, drawn.answer())
+}
+
+test "a drawn target prints the model's answer too" (seed: u64) with scenarios {
+  set_time_limit(120s)
+  var rng = random.new(seed)
+  drawn = Roster.draw(edit rng, reserve_thirds: 2)
+  input = drawn.text(edit rng)
+  (part, total) = drawn.draw_target(edit rng)
+  expect_lines(
+    "--target {part}/{total} -",
+    input,
+    drawn.answer() + drawn.target_answer(part, total),
+  )
+}
+
+// Compares what's printed, apart from blank lines and the widths of columns.
+fn expect_lines(command_line: Str, input: Str, lines: [Text]) {
   with_tool(() => {
-    run = run_command("-", input: input)
+    run = run_command(command_line, input: input)
     expect run.exit_code == 0 and run.stderr == ""
     printed = run.stdout.lines().map(line => line.words().list().join(" "))
-    expect printed.filter(line => not line.is_empty()) == drawn.answer()
+    expect printed.filter(line => not line.is_empty()) == lines
   })
 }
 
