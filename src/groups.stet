@@ -17,6 +17,7 @@ pub fn best_of_size(team: Team, size: Int, best_smaller: Group) -> Group? {
 // Weighs each group of this size that begins with `chosen`, and keeps any that outdoes the best.
 fn try_groups(team: Team, chosen: [Int], size: Int, edit best: Group) {
   if chosen.size == size {
+    if strands_someone(team, chosen) { return }
     group = Group { reserves: chosen, covered: covered_weight(team, chosen) }
     if outdoes(team, group, best) { best = group }
     return
@@ -27,6 +28,15 @@ fn try_groups(team: Team, chosen: [Int], size: Int, edit best: Group) {
       try_groups(team, chosen + [next], size, edit best)
     }
   }
+}
+
+// A reserve whose ride isn't invited can't come, so the group is no better than it is without them.
+fn strands_someone(team: Team, group: [Int]) -> Bool {
+  group.any(
+    member => team.people[member].ride is some(ride)
+      and team.people[ride].is_reserve
+      and not group.has(ride)
+  )
 }
 
 fn outdoes(team: Team, a: Group, b: Group) -> Bool {
