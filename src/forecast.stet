@@ -174,6 +174,47 @@ pub fn covered_weight(team: Team, invited: [Int]) -> Integer {
   weight_covered(weights)
 }
 
+// The weight of the covered turnouts is from `low` to `high`.
+pub data Bounds {
+  low: Integer,
+  high: Integer,
+  width: Int,  // the most turnouts that were followed at once
+}
+
+// Follows only the likeliest turnouts, and counts the others as covered in `high` but not in `low`.
+// A few hundred often have nearly all of the weight, where an exact answer would take millions.
+pub fn Bounds.of(team: Team, invited: [Int], max_width: Size) -> Bounds {
+  var weights = before_anyone(team), unfollowed = Integer.from_int(0), width = 1
+  for at, person in team.people {
+    invariant have_every_role(team, weights)
+
+    weights = weigh_person(team, invited, at, weights)
+    drop_hopeless(team, invited, at + 1, edit weights)
+    dropped = drop_lightest(edit weights, max_width)
+    unfollowed = unfollowed.mul_int(person.attendance.out_of).add(dropped)
+    width = max(width, weights.size)
+  }
+
+  low = weight_covered(weights)
+  Bounds { low, high: low.add(unfollowed), width }
+}
+
+// Keeps at most this many turnouts, and returns the weight of the others.
+fn drop_lightest(edit weights: Weights, count: Size) -> Integer {
+  var dropped = Integer.from_int(0)
+  if weights.size <= count { return dropped }
+
+  var heaviest_first = weights.values()
+  heaviest_first.sort_with((a, b) => a.compare(b) > 0)
+  too_light = heaviest_first[count]
+  for weight in heaviest_first {
+    if weight.compare(too_light) <= 0 { dropped = dropped.add(weight) }
+  }
+
+  weights.retain((_, weight) => weight.compare(too_light) > 0)
+  dropped
+}
+
 fn before_anyone(team: Team) -> Weights {
   var weights = Weights()
   nobody = Turnout { shortfall: Shortfall.new(team.needs()), absent_rides: [] }

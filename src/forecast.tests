@@ -79,3 +79,21 @@ test "a turnout is kept while the invited reserve could still fill its last plac
   expect covered_weight(team, [2]).to_int() == 1
   expect covered_weight(team, []).is_zero()
 }
+
+test "bounds hold the exact weight, and meet if there's room for every turnout" (
+  wanted: [model.Need; 4],
+  drawn: List<model.Member>,
+  is_asked: [Bool; 12],
+) {
+  team = team_of_members(wanted.map(need => Int(need)), drawn.first_items(12))
+  invited = positions_of(is_asked)
+  exact = covered_weight(team, invited)
+  for max_width in [1, 2, 5, 20] {
+    bounds = Bounds.of(team, invited, max_width)
+    expect bounds.low.compare(exact) <= 0 and exact.compare(bounds.high) <= 0
+    expect bounds.width <= max_width
+  }
+
+  widest = Bounds.of(team, invited, 1 << 12)
+  expect widest.low == exact and widest.high == exact
+}

@@ -109,3 +109,44 @@ Best group    Gain  Chance of opening
 R16         19.29%             64.93%  exactly 20778845624397/32000000000000
 R16, R18    34.73%             80.38%  exactly 257222703617601/320000000000000
 END
+
+# Trying each of these 2^30 groups would never end. The chance is that of all 42 as volunteers.
+run 60 long-list.txt --target 100%
+exactly=104851412031669972741472810982779216261741/104857600000000000000000000000000000000000
+expect_line "Out of reach. With every reserve invited: 99.99%, exactly $exactly"
+expect_line 'cook                    0.01%             99.99%'
+
+# That forecast is under the memory limit, and so the usual report isn't printed either.
+code=0
+(ulimit -t 60; exec "$PROGRAM" --target 100% --memory 50 long-list.txt > out 2> err) || code=$?
+[ "$code" = 4 ]
+[ ! -s out ]
+grep -q '^covered: the team is too large to work out exactly in 50 MB' err
+
+# The target is missed by one part in 2^40, and no smaller group comes that close.
+{
+  echo "role cook: 1"
+  seq 40 | sed 's/.*/reserve r&: 50%, cook/'
+} > coins.txt
+run 5 coins.txt --target 100%
+expect_line 'Out of reach. With every reserve invited: >99.99%, exactly 1099511627775/1099511627776'
+
+# The only helpful group is three who show no gain alone or in pairs, at the end of a long list.
+cat long-list.txt - > hidden.txt <<'END'
+role nurse: 1
+reserve Xi: 90%, nurse, rides with Yo
+reserve Yo: 90%, rides with Zu
+reserve Zu: 90%
+END
+run 60 hidden.txt --target 30% --memory 50
+expect_line 'Invite 3 reserves: Xi, Yo, Zu'
+
+# Two people meet the target with nothing to spare, even if everyone else is invited too.
+{
+  sed 's/^\(volunteer [A-Za-z]*\): [0-9]*%/\1: 100%/' long-list.txt
+  echo "role nurse: 2"
+  echo "reserve Xi: 50%, nurse"
+  echo "reserve Yo: 50%, nurse"
+} > exact.txt
+run 10 exact.txt --target 25% --memory 50
+expect_line 'Invite 2 reserves: Xi, Yo'
