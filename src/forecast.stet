@@ -4,11 +4,11 @@
 // one where they don't. Turnouts that can only go on in the same way are merged, so there are
 // usually far fewer than two to the power of the team's size.
 import big { Integer }
-import ./rota { Skills, can_fill, lacks, takes_a_person_for_each_place }
+import ./rota { Skills, can_fill, can_stand_by, lacks, takes_a_person_for_each_place }
 import ./shortfall { Latecomers, Shortfall, are_alike, closed_just_if_short, lack_the_same }
-import ./team { Person, Team }
+import ./team { Person, Team, is_reserve }
 
-part proofs/forecast
+part proofs/forecast, proofs/more_reserves
 
 // Each person has `out_of` equally likely cases, so the team has their product.
 pub spec fn all_cases(people: [Person]) -> Int {
@@ -184,6 +184,9 @@ pub data Bounds {
 // Follows only the likeliest turnouts, and counts the others as covered in `high` but not in `low`.
 // A few hundred often have nearly all of the weight, where an exact answer would take millions.
 pub fn Bounds.of(team: Team, invited: [Int], max_width: Size) -> Bounds {
+  claim never panics except ["deep recursion"]
+  claim terminates
+
   var weights = before_anyone(team), unfollowed = Integer.from_int(0), width = 1
   for at, person in team.people {
     invariant have_every_role(team, weights)

@@ -1,14 +1,72 @@
 // Finds the best reserves to invite together, by weighing each group of them.
 import big { Integer }
-import ./forecast { covered_weight }
-import ./team { Team }
+import ./forecast { covered_cases, covered_weight, more_never_hurts }
+import ./team { Team, is_reserve }
+
+part proofs/groups
 
 // Some reserves' positions, in the roster's order, and the weight of the covered turnouts if
 // they're all invited.
 pub data Group { reserves: List<Int>, covered: Integer }
 
+// Any list of people's positions.
+pub spec data Choice { of: List<Int> }
+
+// They're all reserves, and are in the roster's order, so nobody is there twice.
+pub spec fn is_group(team: Team, members: [Int]) -> Bool {
+  (every member in members { is_reserve(team, member) }) and every later, member in members {
+    every earlier in 0..later { precedes(team, members[earlier], member) }
+  }
+}
+
+spec fn precedes(team: Team, a: Int, b: Int) -> Bool {
+  team.people.get(a) is some(first)
+    and team.people.get(b) is some(second)
+    and (first.line < second.line or (first.line == second.line and a < b))
+}
+
+// The higher chance wins, then the smaller group, and then the roster's order.
+pub spec fn beats(team: Team, a: [Int], b: [Int]) -> Bool {
+  covered_cases(team, a) > covered_cases(team, b)
+    or (covered_cases(team, a) == covered_cases(team, b)
+      and (a.size < b.size or (a.size == b.size and wins_tie(team, a, b))))
+}
+
+// At the first place where they differ, `a` has the person who is listed earlier.
+spec fn wins_tie(team: Team, a: [Int], b: [Int]) -> Bool {
+  decreases a.size
+
+  if a.is_empty() or b.is_empty() { return false }
+  if a[0] == b[0] { wins_tie(team, a[1..], b[1..]) } else { precedes(team, a[0], b[0]) }
+}
+
+// The group has the chance that inviting it really gives.
+pub spec fn is_exact(team: Team, group: Group) -> Bool {
+  is_group(team, group.reserves) and group.covered.value() == covered_cases(team, group.reserves)
+}
+
+// No group of up to this size beats these members.
+pub spec fn is_unbeaten(team: Team, members: [Int], size: Int) -> Bool {
+  every other: Choice {
+    if is_group(team, other.of) and other.of.size <= size { not beats(team, other.of, members) }
+  }
+}
+
 // Returns the best group of this size, or none if it's no better than the best smaller one.
 pub fn best_of_size(team: Team, size: Int, best_smaller: Group) -> Group? {
+  proved require is_exact(team, best_smaller)
+    and best_smaller.reserves.size < size <= team.people.size
+  proved require is_unbeaten(team, best_smaller.reserves, size - 1)
+  claim match result {
+    none => is_unbeaten(team, best_smaller.reserves, size)
+    some(group) => is_exact(team, group)
+      and group.reserves.size == size
+      and is_unbeaten(team, group.reserves, size)
+  }
+
+  claim never panics except ["deep recursion"]
+  claim terminates
+
   var best = copy best_smaller
   try_groups(team, [], size, edit best)
   if best.reserves.size == size { best } else { none }
@@ -16,14 +74,44 @@ pub fn best_of_size(team: Team, size: Int, best_smaller: Group) -> Group? {
 
 // Weighs each group of this size that begins with `chosen`, and keeps any that outdoes the best.
 fn try_groups(team: Team, chosen: [Int], size: Int, edit best: Group) {
+  proved require is_group(team, chosen) and chosen.size <= size <= team.people.size
+  proved require is_exact(team, best) and is_unbeaten(team, best.reserves, size - 1)
+  claim is_exact(team, best) and is_no_worse(team, best.reserves, old best.reserves)
+  claim best.reserves == old best.reserves or best.reserves.size == size
+  claim every other: Choice {
+    if completes(team, chosen, size, other.of) { not beats(team, other.of, best.reserves) }
+  }
+
+  claim never panics except ["deep recursion"]
+  claim terminates
+  decreases size - chosen.size
+
   if chosen.size == size {
-    if strands_someone(team, chosen) { return }
+    proof only_completion(team, chosen)
+    if strands_someone(team, chosen) {
+      proof stranding_never_wins(team, chosen, best.reserves)
+      return
+    }
+
     group = Group { reserves: chosen, covered: covered_weight(team, chosen) }
-    if outdoes(team, group, best) { best = group }
+    if outdoes(team, group, best) {
+      proof winner_is_no_worse(team, chosen, best.reserves)
+      best = group
+    }
+
     return
   }
 
   for next, person in team.people {
+    invariant is_exact(team, best) and is_no_worse(team, best.reserves, old best.reserves)
+    invariant best.reserves == old best.reserves or best.reserves.size == size
+    invariant every other: Choice {
+      if completes(team, chosen, size, other.of) and other.of[chosen.size] < next {
+        not beats(team, other.of, best.reserves)
+      }
+    }
+
+    proof next_member(team, chosen, size, next)
     if person.is_reserve and chosen.all(member => is_listed_before(team, member, next)) {
       try_groups(team, chosen + [next], size, edit best)
     }
@@ -32,6 +120,9 @@ fn try_groups(team: Team, chosen: [Int], size: Int, edit best: Group) {
 
 // A reserve whose ride isn't invited can't come, so the group is no better than it is without them.
 fn strands_someone(team: Team, group: [Int]) -> Bool {
+  proved require is_group(team, group)
+  claim result == any member in group { is_stranded(team, group, member) }
+
   group.any(
     member => team.people[member].ride is some(ride)
       and team.people[ride].is_reserve
@@ -40,11 +131,17 @@ fn strands_someone(team: Team, group: [Int]) -> Bool {
 }
 
 fn outdoes(team: Team, a: Group, b: Group) -> Bool {
+  proved require is_exact(team, a) and is_exact(team, b)
+  claim result == beats(team, a.reserves, b.reserves)
+
   order = a.covered.compare(b.covered)
   if order != 0 { return order > 0 }
   if a.reserves.size != b.reserves.size { return a.reserves.size < b.reserves.size }
 
   for at, member in a.reserves {
+    invariant wins_tie(team, a.reserves, b.reserves)
+      == wins_tie(team, a.reserves[at..], b.reserves[at..])
+
     if member != b.reserves[at] { return is_listed_before(team, member, b.reserves[at]) }
   }
 
@@ -53,5 +150,7 @@ fn outdoes(team: Team, a: Group, b: Group) -> Bool {
 
 // A team that was read has one person to a line, but its type doesn't say so.
 fn is_listed_before(team: Team, a: Int, b: Int) -> Bool {
+  claim result == precedes(team, a, b)
+
   (team.people[a].line, a) < (team.people[b].line, b)
 }

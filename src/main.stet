@@ -52,6 +52,9 @@ fn main() -> u8 {
   }
 
   claim before report.write(shown, _) { roster.parse returned shown }
+  claim before report.write(_, wanted) {
+    any cli.read<Options> returned given { given.target == wanted }
+  }
 
   // A mistake in the roster exits with 1, and is never taken for a team that's too large.
   claim cli.read failed or (result == 1) == (roster.parse failed)

@@ -1,23 +1,91 @@
 // Works out the fewest reserves to invite for a target.
 import big { Integer }
-import ./forecast { Bounds, Forecast }
-import ./groups { Group, best_of_size }
+import ./forecast { Bounds, Forecast, all_cases, covered_cases, more_never_hurts, short_cases }
+import ./groups { Choice, Group, best_of_size, is_exact, is_unbeaten, no_list_does_better }
 import ./target { Target }
 import ./team { Team }
+
+part proofs/plan
 
 pub type Plan =
   | already_met
   | invite(List<Group>)     // the best group of each size that helps, ending with the suggested one
   | out_of_reach(Forecast)  // with every reserve invited
 
+// It has the team's exact chance with nobody invited.
+pub spec fn is_baseline(team: Team, forecast: Forecast) -> Bool {
+  forecast.covered.value() == covered_cases(team, [])
+    and forecast.total.value() == all_cases(team.people)
+}
+
+spec fn reaches(team: Team, invited: [Int], target: Target) -> Bool {
+  target.is_at_most(covered_cases(team, invited), all_cases(team.people))
+}
+
+// Each step is the best group of its size, and has a higher chance than any smaller group. The
+// sizes rise, and one is only left out if no group of that size beats the step before it.
+spec fn are_best_steps(team: Team, steps: [Group]) -> Bool {
+  every at, step in steps {
+    is_exact(team, step)
+      and is_unbeaten(team, step.reserves, step.reserves.size)
+      and last_of(steps[..at]).size < step.reserves.size
+      and is_unbeaten(team, last_of(steps[..at]), step.reserves.size - 1)
+  }
+}
+
+// Who is invited at the last of these steps. Before the first, it's nobody.
+spec fn last_of(steps: [Group]) -> [Int] {
+  if steps.last() is some(step) { step.reserves } else { [] }
+}
+
+// It really reaches the target. No fewer people do, and no others of that number do better.
+spec fn is_fewest(team: Team, suggested: [Int], target: Target) -> Bool {
+  reaches(team, suggested, target) and every other: Choice {
+    (if other.of.size < suggested.size { not reaches(team, other.of, target) })
+      and if other.of.size == suggested.size {
+        covered_cases(team, other.of) <= covered_cases(team, suggested)
+      }
+  }
+}
+
+spec fn has_everyone(team: Team, forecast: Forecast) -> Bool {
+  forecast.covered.value() == covered_cases(team, team.reserves())
+    and forecast.total.value() == all_cases(team.people)
+    and forecast.short.size == team.roles.size
+    and every role, weight in forecast.short {
+      weight.value() == short_cases(team, team.reserves(), role)
+    }
+}
+
 pub fn Plan.of(team: Team, without_reserve: Forecast, target: Target) -> Plan {
+  proved require is_baseline(team, without_reserve)
+  claim (result is :already_met) == reaches(team, [], target)
+  claim if result is :invite(steps) { not steps.is_empty() and are_best_steps(team, steps) }
+  claim if result is :out_of_reach(forecast) { has_everyone(team, forecast) }
+
+  // No favor is asked that isn't needed, and no way to reach the target is missed.
+  claim if result is :invite(steps) { is_fewest(team, last_of(steps), target) }
+  claim if result is :out_of_reach(_) {
+    every other: Choice { not reaches(team, other.of, target) }
+  }
+
+  claim never panics except ["deep recursion"]
+  claim terminates
+
   Forecast { total, covered, .. } = without_reserve
   if target.is_reached(covered, total) { return :already_met }
 
   everyone = team.reserves()
   var best = Group { reserves: [], covered }, steps = List<Group>()
   var outlook = Outlook.unknown, last_group_count = 1.0
-  for size in 1..=everyone.size {
+  proof nobody_is_unbeaten(team)
+  for smaller in 0..everyone.size {
+    invariant is_exact(team, best)
+      and best.reserves == last_of(steps)
+      and best.reserves.size <= smaller
+    invariant is_unbeaten(team, best.reserves, smaller) and not reaches(team, best.reserves, target)
+    invariant are_best_steps(team, steps) and steps.size <= smaller
+
     // A forecast with everyone invited can take far more time and memory than finding a small
     // group. So it's only made once bounds show that it's needed, and the bounds only get about as
     // much work as the last size took.
@@ -27,17 +95,27 @@ pub fn Plan.of(team: Team, without_reserve: Forecast, target: Target) -> Plan {
       if outlook is :too_high {
         with_everyone = Forecast.of(team, everyone)
         if not target.is_reached(with_everyone.covered, total) {
+          proof none_reach_if_all_cannot(team, everyone, target)
           return :out_of_reach(with_everyone)
         }
       }
     }
 
-    last_group_count *= F64(everyone.size - size + 1) / F64(size)
+    size = smaller + 1
+    last_group_count *= F64(everyone.size - smaller) / F64(size)
+    spec before = best.reserves
     best = best_of_size(team, size, best) else continue
     steps.push(best)
-    if target.is_reached(best.covered, total) { return :invite(steps) }
+    if target.is_reached(best.covered, total) {
+      proof first_to_reach_is_fewest(team, before, best.reserves, target)
+      return :invite(steps)
+    }
   }
 
+  proof none_this_small_reach(team, best.reserves, everyone.size, target)
+  spec all = Choice { of: everyone }
+  prove not reaches(team, all.of, target)
+  proof none_reach_if_all_cannot(team, everyone, target)
   :out_of_reach(Forecast.of(team, everyone))
 }
 
@@ -46,12 +124,15 @@ type Outlook = unknown | within_reach | too_high
 
 // Tries tighter and tighter bounds. Its answer only decides what's worked out next.
 fn look_ahead(team: Team, total: Integer, target: Target, max_width: F64) -> Outlook {
-  var width: Size = 1
-  while F64(width) <= max_width {
+  var width = 1
+  while F64(width) <= max_width and width <= Size.max_items() {
+    invariant width >= 1
+    decreases 2 * Size.max_items() - width
+
     bounds = Bounds.of(team, team.reserves(), width)
     if target.is_reached(bounds.low, total) { return :within_reach }
     if not target.is_reached(bounds.high, total) { return :too_high }
-    width = Size.of(width * 2) else break
+    width *= 2
   }
 
   :unknown

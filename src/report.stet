@@ -6,7 +6,7 @@ import ./chance { fraction, percentage }
 import ./forecast { Forecast }
 import ./groups { Group }
 import ./names { printable }
-import ./plan { Plan }
+import ./plan { Plan, is_baseline }
 import ./reserves { Advice }
 import ./target { Target }
 import ./team { Team }
@@ -68,6 +68,8 @@ fn suggestion(team: Team, advice: Advice) -> Text {
 }
 
 fn way_to_reach(team: Team, without_reserve: Forecast, target: Target) -> Text {
+  proved require is_baseline(team, without_reserve)
+
   wanted = with_exact(Integer.from_int(target.part), Integer.from_int(target.whole))
   answer: Text = match Plan.of(team, without_reserve, target) {
     :already_met => "Already met, with no reserve.\n"

@@ -19,7 +19,13 @@ pub Target is FromText {
   }
 }
 
+pub spec fn Target.is_at_most(self, part: Int, whole: Int) -> Bool {
+  @part * whole <= part * @whole
+}
+
 // Whether the chance `covered / total` is at least the target.
 pub fn Target.is_reached(self, covered: Integer, total: Integer) -> Bool {
+  claim result == @is_at_most(covered.value(), total.value())
+
   covered.mul_int(@whole).compare(total.mul_int(@part)) >= 0
 }

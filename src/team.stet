@@ -26,7 +26,16 @@ pub data Team { roles: List<Role>, people: List<Person> }
 
 pub fn Team.needs(self) -> List<Int> { @roles.map(role => role.need) }
 
+pub spec fn is_reserve(team: Team, at: Int) -> Bool {
+  team.people.get(at) is some(person) and person.is_reserve
+}
+
 // The positions of all the reserves.
 pub fn Team.reserves(self) -> List<Int> {
+  claim every at in result { is_reserve(self, at) }
+  claim every at, person in @people {
+    if person.is_reserve { result.has(at) }
+  }
+
   List.filled_by(@people.size, at => at).filter(at => @people[at].is_reserve)
 }

@@ -45,7 +45,7 @@ pub proof fn order_is_ignored(needs: [Int], crew: [Skills], shuffled: [Skills]) 
 }
 
 // Anyone may be the one who takes no role, and not just the last person.
-proof fn can_stand_by(needs: [Int], crew: [Skills], at: Int) {
+pub proof fn can_stand_by(needs: [Int], crew: [Skills], at: Int) {
   require 0 <= at < crew.size, can_fill(needs, crew.without(at))
   claim can_fill(needs, crew)
   decreases crew.size
