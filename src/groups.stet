@@ -87,7 +87,6 @@ fn try_groups(team: Team, chosen: [Int], size: Int, edit best: Group) {
   decreases size - chosen.size
 
   if chosen.size == size {
-    proof only_completion(team, chosen)
     if strands_someone(team, chosen) {
       proof stranding_never_wins(team, chosen, best.reserves)
       return
@@ -103,15 +102,12 @@ fn try_groups(team: Team, chosen: [Int], size: Int, edit best: Group) {
   }
 
   for next, person in team.people {
-    invariant is_exact(team, best) and is_no_worse(team, best.reserves, old best.reserves)
-    invariant best.reserves == old best.reserves or best.reserves.size == size
     invariant every other: Choice {
       if completes(team, chosen, size, other.of) and other.of[chosen.size] < next {
         not beats(team, other.of, best.reserves)
       }
     }
 
-    proof next_member(team, chosen, size, next)
     if person.is_reserve and chosen.all(member => is_listed_before(team, member, next)) {
       try_groups(team, chosen + [next], size, edit best)
     }

@@ -78,13 +78,14 @@ pub fn Plan.of(team: Team, without_reserve: Forecast, target: Target) -> Plan {
   everyone = team.reserves()
   var best = Group { reserves: [], covered }, steps = List<Group>()
   var outlook = Outlook.unknown, last_group_count = 1.0
-  proof nobody_is_unbeaten(team)
   for smaller in 0..everyone.size {
     invariant is_exact(team, best)
       and best.reserves == last_of(steps)
       and best.reserves.size <= smaller
-    invariant is_unbeaten(team, best.reserves, smaller) and not reaches(team, best.reserves, target)
     invariant are_best_steps(team, steps) and steps.size <= smaller
+
+    // The best of all the smaller groups falls short, so they all do.
+    invariant is_unbeaten(team, best.reserves, smaller) and not reaches(team, best.reserves, target)
 
     // A forecast with everyone invited can take far more time and memory than finding a small
     // group. So it's only made once bounds show that it's needed, and the bounds only get about as
@@ -113,8 +114,6 @@ pub fn Plan.of(team: Team, without_reserve: Forecast, target: Target) -> Plan {
   }
 
   proof none_this_small_reach(team, best.reserves, everyone.size, target)
-  spec all = Choice { of: everyone }
-  prove not reaches(team, all.of, target)
   proof none_reach_if_all_cannot(team, everyone, target)
   :out_of_reach(Forecast.of(team, everyone))
 }
@@ -126,7 +125,6 @@ type Outlook = unknown | within_reach | too_high
 fn look_ahead(team: Team, total: Integer, target: Target, max_width: F64) -> Outlook {
   var width = 1
   while F64(width) <= max_width and width <= Size.max_items() {
-    invariant width >= 1
     decreases 2 * Size.max_items() - width
 
     bounds = Bounds.of(team, team.reserves(), width)

@@ -45,23 +45,6 @@ proof fn winner_is_no_worse(team: Team, winner: [Int], loser: [Int]) {
   }
 }
 
-proof fn only_completion(team: Team, chosen: [Int]) {
-  claim every other: Choice {
-    if completes(team, chosen, chosen.size, other.of) { other.of == chosen }
-  }
-}
-
-proof fn next_member(team: Team, chosen: [Int], size: Int, next: Int) {
-  require chosen.size < size
-  claim every other: Choice {
-    if completes(team, chosen, size, other.of) and other.of[chosen.size] == next {
-      completes(team, chosen + [next], size, other.of)
-        and is_reserve(team, next)
-        and every member in chosen { precedes(team, member, next) }
-    }
-  }
-}
-
 proof fn stranding_never_wins(team: Team, group: [Int], best: [Int]) {
   require is_group(team, group), is_unbeaten(team, best, group.size - 1)
   require any member in group { is_stranded(team, group, member) }
@@ -70,8 +53,6 @@ proof fn stranding_never_wins(team: Team, group: [Int], best: [Int]) {
   if group.find_where(member => is_stranded(team, group, member)) is some(at) {
     others = Choice { of: group.without(at) }
     more_never_hurts(team, group, others.of)
-    prove is_group(team, others.of)
-    prove not beats(team, others.of, best)
   }
 }
 
@@ -114,6 +95,5 @@ pub proof fn no_list_does_better(team: Team, best: [Int], size: Int) {
   } by {
     group = Choice { of: as_group(team, other.of) }
     more_never_hurts(team, other.of, group.of)
-    prove not beats(team, group.of, best)
   }
 }

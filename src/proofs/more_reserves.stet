@@ -69,8 +69,6 @@ proof fn opens_as_often(
     } else {
       opens_as_often(team, invited, more, at + 1, needs, crew, missed, better_joined, less_absent)
     }
-  } else if can_fill(needs, crew) {
-    fills_as_well(needs, crew, better, Latecomers { crew: [] })
   }
 }
 

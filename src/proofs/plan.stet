@@ -1,14 +1,6 @@
 // Why the first size to reach a target is the smallest, and why the search may stop early.
 part of plan
 
-proof fn nobody_is_unbeaten(team: Team) {
-  claim is_unbeaten(team, [], 0)
-
-  prove every other: Choice {
-    if other.of.size <= 0 { other.of == [] }
-  }
-}
-
 proof fn none_this_small_reach(team: Team, best: [Int], size: Int, target: Target) {
   require is_unbeaten(team, best, size), not reaches(team, best, target)
   claim every other: Choice {
