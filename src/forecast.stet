@@ -160,14 +160,16 @@ pub fn covered_weight(team: Team, invited: [Int]) -> Integer {
   claim never panics except ["deep recursion"]
   claim terminates
 
-  var weights = before_anyone(team)
+  var weights = before_anyone(team), still_to_come = count_expected(team.people, invited)
   for at in 0..team.people.size {
     invariant have_every_role(team, weights)
+    invariant still_to_come == expected_from(team.people, invited, at)
     invariant outcome_weight(team.people, invited, :opens, at, weights)
       == covered_cases(team, invited)
 
     weights = weigh_person(team, invited, at, weights)
-    drop_hopeless(team, invited, at + 1, edit weights)
+    if is_expected(team.people, invited, at) { still_to_come -= 1 }
+    drop_hopeless(team, invited, at + 1, still_to_come, edit weights)
   }
 
   proof final_cover(team.people, invited, weights.entry_list())
@@ -188,11 +190,14 @@ pub fn Bounds.of(team: Team, invited: [Int], max_width: Size) -> Bounds {
   claim terminates
 
   var weights = before_anyone(team), unfollowed = Integer.from_int(0), width = 1
+  var still_to_come = count_expected(team.people, invited)
   for at, person in team.people {
     invariant have_every_role(team, weights)
+    invariant still_to_come == expected_from(team.people, invited, at)
 
     weights = weigh_person(team, invited, at, weights)
-    drop_hopeless(team, invited, at + 1, edit weights)
+    if is_expected(team.people, invited, at) { still_to_come -= 1 }
+    drop_hopeless(team, invited, at + 1, still_to_come, edit weights)
     dropped = drop_lightest(edit weights, max_width)
     unfollowed = unfollowed.mul_int(person.attendance.out_of).add(dropped)
     width = max(width, weights.size)
@@ -226,8 +231,9 @@ fn before_anyone(team: Team) -> Weights {
 }
 
 // Drops the turnouts that would have more places than people even if everyone from `from` on came.
-fn drop_hopeless(team: Team, invited: [Int], from: Int, edit weights: Weights) {
+fn drop_hopeless(team: Team, invited: [Int], from: Int, still_to_come: Int, edit weights: Weights) {
   proved require 0 <= from <= team.people.size and have_every_role(team, weights)
+  proved require still_to_come == expected_from(team.people, invited, from)
   claim have_every_role(team, weights)
 
   // Nothing that's dropped could have opened.
@@ -237,21 +243,23 @@ fn drop_hopeless(team: Team, invited: [Int], from: Int, edit weights: Weights) {
   // Nothing that's kept has too few people left to open.
   claim every turnout, _ in weights { is_hopeful(team.people, invited, from, turnout) }
 
-  still_to_come = count_expected(team.people, invited, from)
   proof only_the_hopeful_open(team.people, invited, from, weights.entry_list())
   weights.retain((turnout, _) => turnout.shortfall.has_enough_with(still_to_come))
 }
 
-fn count_expected(people: [Person], invited: [Int], from: Int) -> Int {
-  proved require 0 <= from <= people.size
-  claim result == expected_from(people, invited, from)
+fn count_expected(people: [Person], invited: [Int]) -> Int {
+  claim result == expected_from(people, invited, 0)
 
   var count = 0
-  for at in reverse from..people.size {
-    if not people[at].is_reserve or invited.has(at) { count += 1 }
+  for at in reverse 0..people.size {
+    if is_expected(people, invited, at) { count += 1 }
   }
 
   count
+}
+
+fn is_expected(people: [Person], invited: [Int], at: Int) -> Bool {
+  not people[at].is_reserve or invited.has(at)
 }
 
 fn weight_covered(weights: Weights) -> Integer {

@@ -328,6 +328,7 @@ proof fn final_cover(people: [Person], invited: [Int], entries: [MapEntry<Turnou
 
 // How many people from `at` on are volunteers, or reserves who are invited.
 spec fn expected_from(people: [Person], invited: [Int], at: Int) -> Int {
+  claim result >= 0
   decreases people.size - at
 
   person = people.get(at) else return 0
