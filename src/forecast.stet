@@ -4,11 +4,13 @@
 // one where they don't. Turnouts that can only go on in the same way are merged, so there are
 // usually far fewer than two to the power of the team's size.
 import big { Integer }
-import ./rota { Skills, can_fill, can_stand_by, lacks, takes_a_person_for_each_place }
+import ./rota {
+  Skills, can_fill, can_stand_by, lacks, stand_ins, stand_ins_fill, takes_a_person_for_each_place,
+}
 import ./shortfall { Latecomers, Shortfall, are_alike, closed_just_if_short, lack_the_same }
-import ./team { Person, Team, is_reserve }
+import ./team { Person, Team, ignores_skills, is_reserve }
 
-part proofs/forecast, proofs/more_reserves
+part proofs/forecast, proofs/more_reserves, proofs/any_skill
 
 // Each person has `out_of` equally likely cases, so the team has their product.
 pub spec fn all_cases(people: [Person]) -> Int {

@@ -1,7 +1,7 @@
 // Finds the best reserves to invite together, by weighing each group of them.
 import big { Integer }
-import ./forecast { covered_cases, covered_weight, more_never_hurts }
-import ./team { Team, is_reserve }
+import ./forecast { covered_cases, covered_weight, more_never_hurts, skills_only_hinder }
+import ./team { Team, ignores_skills, is_reserve }
 
 part proofs/groups
 
@@ -68,12 +68,13 @@ pub fn best_of_size(team: Team, size: Int, best_smaller: Group) -> Group? {
   claim terminates
 
   var best = copy best_smaller
-  try_groups(team, [], size, edit best)
+  try_groups(team, team.ignoring_skills(), [], size, edit best)
   if best.reserves.size == size { best } else { none }
 }
 
 // Weighs each group of this size that begins with `chosen`, and keeps any that outdoes the best.
-fn try_groups(team: Team, chosen: [Int], size: Int, edit best: Group) {
+fn try_groups(team: Team, easier: Team, chosen: [Int], size: Int, edit best: Group) {
+  proved require ignores_skills(team, easier)
   proved require is_group(team, chosen) and chosen.size <= size <= team.people.size
   proved require is_exact(team, best) and is_unbeaten(team, best.reserves, size - 1)
   claim is_exact(team, best) and is_no_worse(team, best.reserves, old best.reserves)
@@ -92,6 +93,11 @@ fn try_groups(team: Team, chosen: [Int], size: Int, edit best: Group) {
       return
     }
 
+    // Most groups lose to the best even if anyone could fill any place, which is far quicker to
+    // weigh.
+    proof skills_only_hinder(team, easier, chosen)
+    if covered_weight(easier, chosen).compare(best.covered) < 0 { return }
+
     group = Group { reserves: chosen, covered: covered_weight(team, chosen) }
     if outdoes(team, group, best) {
       proof winner_is_no_worse(team, chosen, best.reserves)
@@ -109,7 +115,7 @@ fn try_groups(team: Team, chosen: [Int], size: Int, edit best: Group) {
     }
 
     if person.is_reserve and chosen.all(member => is_listed_before(team, member, next)) {
-      try_groups(team, chosen + [next], size, edit best)
+      try_groups(team, easier, chosen + [next], size, edit best)
     }
   }
 }

@@ -57,3 +57,12 @@ test "the smallest of differences between groups decides" {
     """)
     == ["-", "Ann Cy", "Ann Bo Cy"]
 }
+
+test "more places than a number can hold are never filled" {
+  expect best_groups("""
+    role cook: 9223372036854775807
+    role driver: 9223372036854775807
+    reserve Ann: 100%, cook, driver
+    """)
+    == ["-"]
+}

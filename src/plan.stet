@@ -89,7 +89,7 @@ pub fn Plan.of(team: Team, without_reserve: Forecast, target: Target) -> Plan {
 
     // A forecast with everyone invited can take far more time and memory than finding a small
     // group. So it's only made once bounds show that it's needed, and the bounds only get about as
-    // much work as the last size took.
+    // much work as weighing each group of the last size would take.
     if outlook is :unknown {
       max_width = last_group_count * F64(Bounds.of(team, best.reserves, Size.largest()).width)
       outlook = look_ahead(team, total, target, max_width)

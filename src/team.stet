@@ -26,6 +26,23 @@ pub data Team { roles: List<Role>, people: List<Person> }
 
 pub fn Team.needs(self) -> List<Int> { @roles.map(role => role.need) }
 
+// The same people, for a shift with as many places that anyone can fill.
+pub fn Team.ignoring_skills(self) -> Team {
+  claim ignores_skills(self, result)
+
+  // No team could fill even the places that fit in an Int.
+  need = Int.of(@needs().sum(each => i128(each))) else Int.max_value()
+  people = @people.map(person => Person { ..person, skills: [0] })
+  Team { roles: [Role { name: "anyone", need }], people }
+}
+
+pub spec fn ignores_skills(team: Team, easier: Team) -> Bool {
+  easier.roles.size == 1
+    and easier.roles[0].need <= team.roles.map(role => role.need).sum()
+    and easier.people.size == team.people.size
+    and every at, person in team.people { easier.people[at] == Person { ..person, skills: [0] } }
+}
+
 pub spec fn is_reserve(team: Team, at: Int) -> Bool {
   team.people.get(at) is some(person) and person.is_reserve
 }

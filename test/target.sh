@@ -110,6 +110,9 @@ R16         19.29%             64.93%  exactly 20778845624397/32000000000000
 R16, R18    34.73%             80.38%  exactly 257222703617601/320000000000000
 END
 
+run 60 long-list.txt --target 93% --memory 50
+expect_line 'Invite 4 reserves: R15, R16, R18, R25'
+
 # Trying each of these 2^30 groups would never end. The chance is that of all 42 as volunteers.
 run 60 long-list.txt --target 100%
 exactly=104851412031669972741472810982779216261741/104857600000000000000000000000000000000000

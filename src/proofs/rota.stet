@@ -272,7 +272,7 @@ proof fn stand_ins_go_first(needs: [Int], crew: [Skills], rota: [Int?], count: I
   }
 }
 
-proof fn stand_ins_fill(needs: [Int], count: Int) {
+pub proof fn stand_ins_fill(needs: [Int], count: Int) {
   require needs.sum() <= count, every need in needs { need >= 0 }
   claim can_fill(needs, stand_ins(needs.size, count))
   decreases count
