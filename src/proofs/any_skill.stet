@@ -5,8 +5,6 @@ pub proof fn skills_only_hinder(team: Team, easier: Team, invited: [Int]) {
   require ignores_skills(team, easier)
   claim covered_cases(team, invited) <= covered_cases(easier, invited)
 
-  prove easier.roles.map(role => role.need) == [easier.roles[0].need]
-
   stand_ins_open_as_often(team, easier, invited, 0, [], [])
 }
 
