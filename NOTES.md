@@ -20,8 +20,8 @@ None.
 
 ## Other rules
 - Nobody is refused by head count, and nothing is estimated. An MB is 1,048,576 bytes.
-- Reading the roster is outside the memory limit, so a mistake exits with 1 whatever the team's size.
-  All the work after that is inside it, including a target's.
+- Reading the roster is outside the memory limit, so a mistake exits with 1 whatever the team's
+  size. All the work after that is inside it, including a target's.
 - People cancel independently, apart from rides.
 - A passenger's chance is the chance that they come if their ride does.
 - A skill is short if one more person with it would fill another place. If the only driver is also
@@ -60,8 +60,8 @@ None.
   100.00%, and anything else that close as <0.01% or >99.99%.
 - A reserve's gain is in percentage points.
 - A target is written like a chance in the roster. It's reached by an equal or higher exact chance.
-- To break a tie between groups of one size, each is listed in the roster's order. At the first place
-  where they differ, the person listed earlier wins.
+- To break a tie between groups of one size, each is listed in the roster's order. At the first
+  place where they differ, the person listed earlier wins.
 - A target's table has the best group of each size up to the suggested one, apart from a size that's
   no better than a smaller one, or than inviting nobody. Its gains are over inviting nobody.
 - A target that's out of reach shows the shortages with every reserve invited, as shares of the

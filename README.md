@@ -1,8 +1,8 @@
 # Will the Shift Be Covered
 
 `covered` works out the exact chance that the volunteers who turn up can fill every role, when
-people have several skills and share rides. It also says which skills most often run short, and
-which reserve to invite.
+people have several skills and share rides. It also says which skills most often run short, which
+reserve to invite, and the fewest to invite for the chance that you need.
 
     stet build -o tmp/covered
     tmp/covered examples/saturday.txt
@@ -54,7 +54,30 @@ And it prints:
 
 Check the team at the top, since a line or a skill that's left out still makes a valid roster.
 Anyone whose ride depends on a reserve gets a line there, such as `Quin can only come if Mo is
-invited.` Only one reserve is invited, so if Quin is a reserve too, inviting Quin never helps.
+invited.` The ranking invites one reserve at a time, so if Quin is a reserve too, Quin shows no
+gain.
+
+## Reaching a target
+`--target CHANCE` finds the fewest reserves to invite together. It's written like a chance in the
+roster, from 0% to 100%.
+
+    tmp/covered --target 93% examples/saturday.txt
+
+That prints the same report, and then:
+
+    Target: 93.00%, exactly 93/100
+    Invite 2 reserves: Hana, Ian
+
+    Best group    Gain  Chance of opening
+    Hana        14.19%             87.16%  exactly 54477/62500
+    Hana, Ian   20.18%             93.15%  exactly 37258767/40000000
+
+The table has the best group of each size, apart from a size that's no better than a smaller one. A
+best group needn't contain the one above it. Exact chances are compared, so 2/3 doesn't reach
+66.67%.
+
+If nobody need be invited, it says `Already met, with no reserve.` If no group is enough, it says
+`Out of reach`, with the chance and the skills that are still short if every reserve is invited.
 
 ## The roster
 - `role NAME: COUNT` says how many people a role takes. Give 0 for one that this shift doesn't need.
@@ -99,14 +122,41 @@ skills each, chosen at random, and another team of the same size may take severa
 | 100 | 5 | 3 | 8 | 1 s | 18 MB |
 | 100 | 5 | 4 | 16 | gives up | over 5 GB |
 
+A target's work is under the same memory limit. Each further person in the suggested group takes
+several times as long, and more so on a long list. There's no limit on time. These were measured
+with the 12 volunteers, five roles and ten places of test/target.sh, and reserves with up to three
+skills.
+
+| Reserves | Suggested group | Time | Memory |
+|-:|-:|-:|-:|
+| 10 | 4 | 0.2 s | 5 MB |
+| 10 | all 10 | 1.5 s | 12 MB |
+| 10 | out of reach | 0.2 s | 21 MB |
+| 30 | 2 | 0.1 s | 4 MB |
+| 30 | 3 | 0.5 s | 4 MB |
+| 30 | 4 | 3.5 s | 6 MB |
+| 30 | 5 | 16 s | 7 MB |
+| 30 | out of reach | 9 s | 650 MB |
+| 60 | 2 | 0.4 s | 4 MB |
+| 60 | 3 | 4 s | 4 MB |
+| 60 | 4 | 44 s | 5 MB |
+| 60 | out of reach | gives up | over 2 GB |
+| 100 | 2 | 0.7 s | 4 MB |
+| 100 | 3 | 20 s | 5 MB |
+
+Those shifts mostly close for want of people. If it's for want of one skill, the search can take ten
+or twenty times as long, and it's slower with more volunteers too. A target that's out of reach
+takes about as much as a team in which every reserve is a volunteer, since that's what its shortages
+need.
+
 ## What's proved
 For every team, of any size, once its roster has been read:
-- The chance of opening is exact, with no reserve or with any one. It equals the chance that you get
+- The chance of opening is exact, whichever reserves are invited. It equals the chance that you get
   by going through every turnout, where one person never fills two roles at once, and passengers are
   absent whenever their ride is.
 - A turnout with fewer people than places never counts as covered.
 - The covered and uncovered chances total one, and neither is negative.
-- The chance of each shortage, with no reserve invited, is exact. It counts just the turnouts in
+- The chance of each shortage is exact, whoever is invited. It counts just the turnouts in
   which one more person with that skill would fill another place.
 - No shortage is likelier than not opening, and if the shift might not open, some skill can be
   short.
@@ -114,6 +164,12 @@ For every team, of any size, once its roster has been read:
   suggested, then none would raise it.
 - The ranking has each reserve once, from the highest chance down, with ties in the roster's order.
   The suggested reserve is at its top.
+- The suggested group reaches the target. No smaller group does, and none of its size has a higher
+  chance. A tie goes by the roster's order.
+- Each row of a target's table is the best group of its size, with its exact chance, and is better
+  than every smaller group. A size is only left out if it's no better than a smaller one, or nobody.
+- A target is called already met just if it's reached with no reserve, and out of reach only if no
+  group reaches it. The chance and the shortages that go with that are those with everyone invited.
 - Working all of that out ends with an answer, unless memory or the stack runs out. The matching of
   people to roles is still checked on every call, and is proved to pass.
 
@@ -123,7 +179,7 @@ a circle, is only tested.
 
 So is how the command puts those steps together, at any memory limit:
 - If it answers and exits with 0, its output is the whole text of a report, and that report is on
-  the team that was read. It never gives up for memory once it has begun to print.
+  the team and the target that were read. It never gives up for memory once it has begun to print.
 - If reading finds a mistake, it exits with 1. The memory limit only applies after that.
 
 Nothing is proved about how a report's text is written from the team and its exact numbers, or about
@@ -139,16 +195,20 @@ proofs rely on those. That reading refuses a roster before it could fail one is 
   sample roster is damaged at every position, and in several places at once. Each copy has to be
   read, or refused, just as it is by a second, plain reader. Names are tried with every cased
   letter, styled character, dash and quotation mark in Unicode. NOTES.md lists the mistakes that
-  can't be seen.
+  can't be seen. A target is read by the same code as a person's chance.
 - **Printing the answer:** describing the team as it was read, the rounding, the lowest terms, the
   gains, the shares of closures and the order of the shortages. On drawn rosters of up to six roles
   and nine people, with their lines in any order, every printed line is compared with a plain
-  model's.
+  model's. So is a target's part, for targets at, just below and just above a group's chance.
+- **The work that a target adds.** test/target.sh limits the time for lists of 10 to 40 reserves. It
+  checks that a small group is found in 50 MB, and that a target that's out of reach doesn't mean
+  trying every group. Rough bounds decide when to stop searching and weigh everyone together.
+  They're only tested, but a wrong bound could only cost time or memory.
 - **The work that reserves add.** On five teams with few people to spare, ten reserves may make the
   command at most ten times slower. With many to spare, each reserve repeats most of the work.
 - **The memory limit.** The built program runs at seven limits on teams whose memory goes on the
-  forecast, on a reserve and on the report. Each has to be answered in full or refused. How closely
-  the limit is kept was measured by hand.
+  forecast, on a reserve and on the report. Each has to be answered in full or refused. A target
+  that doesn't fit has to print nothing. How closely the limit is kept was measured by hand.
 
 The proved parts are also compared with plain models, in case a claim says the wrong thing: single
 turnouts of up to 50 people and eight roles, and a few teams of up to 201 whose answers are known.
