@@ -1,11 +1,15 @@
 # Notes
 
 ## Open questions
-None.
+- **Should a passenger who has confirmed count as coming even if their ride doesn't?** The ticket for
+  `--confirmed` says that they're certain to be there, but rule 2 says that they're absent whenever
+  their ride is. Rule 2 is kept: they're certain to come if their ride does. So the chance may be
+  lower than the coordinator expects, until the ride is confirmed too. If someone has found another
+  way there, `rides with` has to be taken off their line.
 
 ## Rules that must always hold
 1. One person never fills two roles at once.
-2. Passengers are absent whenever their ride is.
+2. Passengers are absent whenever their ride is, even if they've confirmed.
 3. The chance of opening is exact, whoever is invited: it counts every turnout that can fill the
    roles, and no other.
 4. The covered and uncovered chances total one.
@@ -17,23 +21,35 @@ None.
 10. The suggested group really reaches the target. No smaller group does, and none of its size has a
     higher chance.
 11. A target is only called out of reach if no group reaches it.
+12. Confirming someone never lowers the chance of opening.
+13. A mistyped name after `--confirmed` is refused, and never quietly left out.
 
 ## Other rules
 - Nobody is refused by head count, and nothing is estimated. An MB is 1,048,576 bytes.
-- Reading the roster is outside the memory limit, so a mistake exits with 1 whatever the team's
-  size. All the work after that is inside it, including a target's.
+- Reading the roster and marking who has confirmed are outside the memory limit, so a mistake exits
+  with 1, and an unknown name with 2, whatever the team's size. All the work after that is inside
+  it, including a target's.
 - People cancel independently, apart from rides.
 - A passenger's chance is the chance that they come if their ride does.
 - A skill is short if one more person with it would fill another place. If the only driver is also
   the only first aider, both are short.
 - Only people whom the roster lists as reserves are invited: one at a time in the ranking, and any
   set of them together for a target. A reserve may cancel like anyone else.
+- Someone who has confirmed has a chance of 100%, whatever the roster gives them. A reserve who has
+  confirmed is a volunteer in every rule here, and throughout the report.
+- Confirming a passenger doesn't confirm their ride, or invite a ride who is a reserve.
+- A name after `--confirmed` matches as it does within the roster, and twice is the same as once.
+  If several aren't people in the roster, the error gives the first. A mistake in the roster comes
+  before that.
+- If every reserve has confirmed, `No reserve is left to invite.` replaces the suggestion and the
+  ranking. A roster that has none says `The roster lists no reserves.`
 - Rule 6 can't catch a slip that leaves a valid roster: a wrong number, a skill or a line that's
   left out, a file that's cut short, or someone who is listed again under another name (`Ann` and
   `Anne`, `José` and `JOSE`, or with a look-alike letter from another alphabet). So every report
   begins with the team as it was read.
 - That starts with the numbers of volunteers, reserves and passengers, without commas. A passenger
   is any volunteer or reserve who has a ride.
+- If anyone has confirmed, the very next line lists them, in the roster's order and spelling.
 - Then comes every role, in the roster's order, even one with 0 places. It counts each volunteer and
   reserve with that skill once, whatever their chance or ride.
 - Then each person whose ride depends on a reserve gets a line, in the roster's order. It names the
