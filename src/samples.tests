@@ -16,6 +16,6 @@ pub fn team_of_members(needs: [Int], members: [model.Member]) -> Team {
     member = members[at]
     skills = model.skills_of(member.abilities)
     person = volunteer(member.quarters, 4, skills, model.ride_of(members, at))
-    Person { ..person, line: at + 1, is_reserve: member.is_reserve }
+    Person { ..person, name: "Person {at}", line: at + 1, is_reserve: member.is_reserve }
   }))
 }

@@ -6,6 +6,9 @@ pub data Role { name: Text, need: Int } where need >= 0
 // The chance that someone comes, as long as their ride does.
 pub data Attendance { comes: Int, out_of: Int } where 0 <= comes <= out_of and out_of > 0
 
+// Whether someone has said that they're definitely coming, and if so how the roster lists them.
+pub type Confirmation = unconfirmed | by_volunteer | by_reserve
+
 pub data Person {
   name: Text,
   line: Int,  // where the roster lists them
@@ -13,7 +16,10 @@ pub data Person {
   attendance: Attendance,
   skills: Skills,
   ride: Int?,  // the position in the team of the person who brings them
+  confirmation: Confirmation = :unconfirmed,
 }
+
+pub fn Person.has_confirmed(self) -> Bool { @confirmation is not :unconfirmed }
 
 // Each ride comes before their passengers, so nobody's journey depends on themselves.
 pub data Team { roles: List<Role>, people: List<Person> }
