@@ -5,7 +5,8 @@ import ./team { Team }
 
 // The parts that a report begins with.
 pub fn describe(team: Team) -> List<Text> {
-  [head_counts(team), skill_counts(team), dependents(team)].filter(text => not text.is_empty())
+  heading = head_counts(team) + confirmed_names(team)
+  [heading, skill_counts(team), dependents(team)].filter(text => not text.is_empty())
 }
 
 fn head_counts(team: Team) -> Text {
@@ -13,6 +14,13 @@ fn head_counts(team: Team) -> Text {
   reserves = counted(team.people.count(person => person.is_reserve), "reserve")
   passengers = counted(team.people.count(person => person.ride is not none), "passenger")
   "Team as read: {volunteers} and {reserves}, including {passengers}\n"
+}
+
+// Lists those who have confirmed, in the roster's order.
+fn confirmed_names(team: Team) -> Text {
+  confirmed = team.people.filter(person => person.has_confirmed()).sorted_by(person => person.line)
+  if confirmed.is_empty() { return "" }
+  "Confirmed: {confirmed.map(person => printable(person.name)).join(", ")}\n"
 }
 
 // Unlike `with_noun`, this puts no commas in the number, since the report's others have none.

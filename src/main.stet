@@ -4,6 +4,7 @@ import runtime
 import serving
 import system
 import tasks
+import ./confirmations
 import ./report
 import ./roster
 import ./target { Target }
@@ -19,6 +20,8 @@ import ./target { Target }
 //   reserve Cy: 87.5%, cook
 data Options {
   roster: cli.FileOrDash,
+  // count this person as certain to come, as long as any ride of theirs does
+  confirmed: List<Text>,
   target: Target?,  // find the fewest reserves to invite for this chance of opening, such as 90%
   memory: Megabytes = 2048,  // give up on a team that needs more memory than this
 }
@@ -26,7 +29,10 @@ data Options {
 type Megabytes = Int where 50 <= it <= 1_000_000
 
 Options is cli.Cli {
-  roster as "FILE", target as "--target CHANCE", memory as "--memory MB"
+  roster as "FILE",
+  confirmed as "--confirmed NAME",
+  target as "--target CHANCE",
+  memory as "--memory MB"
 }
 
 fn report_error(exit_code: u8, message: Str) -> u8 {
@@ -46,12 +52,18 @@ fn quit_if_memory_passes(limit: Megabytes) {
 }
 
 fn main() -> u8 {
-  // Whatever the memory limit, an answer is a whole report, and it's on the team that was read.
+  // Whatever the memory limit, an answer is a whole report, and it's on the team that was read,
+  // with the confirmations that were given.
   claim if result == 0 {
     cli.read failed or any report.write(_, _) returned whole { io.printed() == whole.bytes }
   }
 
-  claim before report.write(shown, _) { roster.parse returned shown }
+  claim before report.write(shown, _) { confirmations.apply(_, _) returned shown }
+  claim before confirmations.apply(parsed, names) {
+    roster.parse returned parsed
+      and any cli.read<Options> returned given { given.confirmed == names }
+  }
+
   claim before report.write(_, wanted) {
     any cli.read<Options> returned given { given.target == wanted }
   }
@@ -59,6 +71,10 @@ fn main() -> u8 {
   // A mistake in the roster exits with 1, and is never taken for a team that's too large.
   claim cli.read failed or (result == 1) == (roster.parse failed)
   claim before quit_if_memory_passes(_) { roster.parse returned _ }
+
+  // A mistyped name exits with 2 at any memory limit, and no report is printed.
+  claim if confirmations.apply failed { result == 2 and not io.with_stdout called }
+  claim before quit_if_memory_passes(_) { confirmations.apply returned _ }
 
   // Once it has begun to print, the only error is that the output was lost.
   claim before report_error(code, _) { code == 3 or not io.with_stdout called }
@@ -68,7 +84,10 @@ fn main() -> u8 {
     return report_error(2, "{e}")
   }
 
-  team = roster.parse(input) catch e { return report_error(1, e.message()) }
+  listed = roster.parse(input) catch e { return report_error(1, e.message()) }
+  team = confirmations.apply(listed, options.confirmed) catch e {
+    return report_error(2, "--confirmed: no volunteer or reserve is called '{e.name}'")
+  }
 
   // The work pauses now and then to let its memory be checked, and prints nothing until it's done.
   text = tasks.cancel_when(

@@ -58,7 +58,12 @@ fn shortage_table(heading: Str, team: Team, forecast: Forecast) -> Text {
 
 // Names the best reserve, and then ranks them all.
 fn suggestion(team: Team, advice: Advice) -> Text {
-  if advice.invitations.is_empty() { return "The roster lists no reserves.\n" }
+  if advice.invitations.is_empty() {
+    had_reserves = team.people.any(person => person.confirmation is :by_reserve)
+    if had_reserves { return "No reserve is left to invite.\n" }
+    return "The roster lists no reserves.\n"
+  }
+
   best = advice.best else return "No single reserve would raise the chance of opening.\n"
 
   singles =
