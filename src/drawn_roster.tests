@@ -10,7 +10,13 @@ data Member { is_reserve: Bool, comes: Int, skills: List<Int>, ride: Int? }
 
 type Line = role(Int) | member(Int) | comment | blank
 
-pub type Roster { needs: List<Int>, members: List<Member>, lines: List<Line> }
+pub type Roster {
+  needs: List<Int>,
+  members: List<Member>,
+  lines: List<Line>,
+  confirmed: List<Int> = [],
+  lists_reserves: Bool,  // before anyone confirmed
+}
 
 // It has up to six roles and nine people, in any order. A role takes up to four people. About
 // `reserve_thirds` in every three people are reserves.
@@ -38,7 +44,21 @@ pub fn Roster.draw(edit rng: random.Rng, reserve_thirds: Int = 1) -> Roster {
   lines.append(List.filled_by(members.size, at => Line.member(at)))
   lines.extend([Line.comment, :blank])
   rng.shuffle(edit lines)
-  Roster { needs, members, lines }
+  Roster { needs, members, lines, lists_reserves: members.any(member => member.is_reserve) }
+}
+
+// Has some people confirm, in any order and perhaps twice, and returns the options that say so.
+// Each becomes a volunteer who is always willing to come.
+pub fn Roster.draw_confirmations(edit self, edit rng: random.Rng) -> Text {
+  var options = ""
+  for _ in 0..rng.below(@members.size + 1) {
+    at = rng.below(@members.size)
+    @confirmed.push(at)
+    @members[at] = Member { ..@members[at], is_reserve: false, comes: out_of }
+    options.add("--confirmed '{["Person ", "PERSON ", " person  "][rng.below(3)]}{at}' ")
+  }
+
+  options
 }
 
 // Writes the roster, with its line ends, chances and references spelled in varied ways.
@@ -97,11 +117,16 @@ fn Roster.as_read(self) -> List<Text> {
   volunteers = @members.filter(member => not member.is_reserve)
   passengers = @members.filter_map(member => member.ride).size.with_noun("passenger")
   people = "{volunteers.size.with_noun("volunteer")} and {reserves.size.with_noun("reserve")}"
-  var lines: List<Text> = [
-    "Team as read: {people}, including {passengers}",
-    "Skill Places Volunteers Reserves",
-  ]
+  var lines: List<Text> = ["Team as read: {people}, including {passengers}"]
 
+  var confirmed = List<Text>()
+  for line in @lines {
+    if line is :member(at) and @confirmed.has(at) { confirmed.push("Person {at}") }
+  }
+
+  if confirmed.size > 0 { lines.push("Confirmed: {confirmed.join(", ")}") }
+
+  lines.push("Skill Places Volunteers Reserves")
   for line in @lines {
     :role(role) = line else continue
     lines.push("Skill {role} {@needs[role]} {able(volunteers, role)} {able(reserves, role)}")
@@ -158,7 +183,8 @@ fn Roster.suggestion(self, covered: Int, total: Int) -> List<Text> {
   }
 
   reserves.sort_by(each => -each.1)
-  (best, highest) = reserves.first() else return ["The roster lists no reserves."]
+  if not @lists_reserves { return ["The roster lists no reserves."] }
+  (best, highest) = reserves.first() else return ["No reserve is left to invite."]
   if highest == covered {
     return ["No single reserve would raise the chance of opening."]
   }

@@ -71,6 +71,21 @@ test "a drawn target prints the model's answer too" (seed: u64) with scenarios {
   )
 }
 
+test "drawn confirmations change the report and the target as they do the model's" (seed: u64)
+    with scenarios {
+  set_time_limit(120s)
+  var rng = random.new(seed)
+  var drawn = Roster.draw(edit rng, reserve_thirds: 1 + rng.below(2))
+  input = drawn.text(edit rng)
+  options = drawn.draw_confirmations(edit rng)
+  (part, total) = drawn.draw_target(edit rng)
+  expect_lines(
+    "{options} --target {part}/{total} -",
+    input,
+    drawn.answer() + drawn.target_answer(part, total),
+  )
+}
+
 // Compares what's printed, apart from blank lines and the widths of columns.
 fn expect_lines(command_line: Str, input: Str, lines: [Text]) {
   with_tool(() => {
