@@ -81,6 +81,11 @@ for roster in mistake.txt long.txt; do
   grep -q "'cok' isn't a role" err || fail "$roster: named another mistake"
 done
 
+# So does a mistyped name after --confirmed.
+grep -v cok long.txt > valid.txt
+run --memory 50 --confirmed Zed valid.txt
+[ "$code" = 2 ] && [ "$printed" = "$nothing" ] || fail "a mistyped name exited with $code, and not 2"
+
 # Each team below needs between 100 and 500 MB. At every limit, it has to get the whole report that
 # it gets with all the memory that it wants, or else be refused.
 check_team() {

@@ -65,6 +65,19 @@ expect_line '^Team as read: 2000 volunteers and 1 reserve, including 2000 passen
 grep ' can only come ' out > dependents
 seq 2000 -1 1 | sed 's/.*/p& can only come if p0 is invited./' | cmp - dependents
 
+# All of 5,000 reserves confirm, from last to first, and one mistyped name after them is noticed.
+{ echo "role cook: 3"; seq 5000 | sed 's|.*|reserve p&: 0/1, cook|'; } > rung.txt
+everyone=$(seq 5000 -1 1 | sed 's/.*/--confirmed P&/')
+"$PROGRAM" $everyone rung.txt > out
+[ "$(sed -n 2p out)" = "Confirmed: $(seq -s ', ' -f 'p%g' 5000)" ]
+expect_line '^Chance of opening +100\.00%  exactly 1$'
+expect_line '^No reserve is left to invite\.$'
+code=0
+"$PROGRAM" $everyone --confirmed p5001 rung.txt > out 2> err || code=$?
+[ "$code" = 2 ]
+[ ! -s out ]
+grep -q "'p5001'" err
+
 # A mistake exits with 1, and prints no answer.
 code=0
 echo "role cook: many" | "$PROGRAM" - > out 2> err || code=$?
