@@ -40,7 +40,7 @@
 - Confirming a passenger doesn't confirm their ride, or invite a ride who is a reserve.
 - A name after `--confirmed` matches as it does within the roster, and twice is the same as once.
   If several aren't people in the roster, the error gives the first. A mistake in the roster comes
-  before that.
+  before that. A name that isn't UTF-8 is nobody's.
 - If every reserve has confirmed, `No reserve is left to invite.` replaces the suggestion and the
   ranking. A roster that has none says `The roster lists no reserves.`
 - Rule 6 can't catch a slip that leaves a valid roster: a wrong number, a skill or a line that's

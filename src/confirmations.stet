@@ -1,4 +1,5 @@
 // Marks the people who have said that they're definitely coming.
+import system
 import ./names
 import ./team { Attendance, Person, Team }
 
@@ -11,7 +12,7 @@ pub fn apply(take team: Team, given: [Text]) -> Team {
   keys = team.people.map(person => names.key(person.name))
   listed = Set.of(keys)
   for name in given {
-    if not listed.has(names.key(name)) { fail UnknownName { name } }
+    if is_garbled(name) or not listed.has(names.key(name)) { fail UnknownName { name } }
   }
 
   wanted = Set.of(given.map(name => names.key(name)))
@@ -21,6 +22,10 @@ pub fn apply(take team: Team, given: [Text]) -> Team {
 
   Team { ..team, people }
 }
+
+// A command line can hold bytes that aren't UTF-8. A key leaves them out, so Renée from a Latin-1
+// terminal would be taken for Rene.
+fn is_garbled(name: Str) -> Bool { system.raw_name_bytes(name).utf8() is none }
 
 // They keep their ride, since a passenger is absent whenever their ride is.
 fn confirmed(person: Person) -> Person {

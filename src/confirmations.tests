@@ -49,6 +49,12 @@ test "a name that isn't a person's is refused, wherever it comes" {
   expect apply(team, given) fails UnknownName { name: wrong }
 }
 
+test "a name that isn't UTF-8 isn't taken for someone else's" {
+  team = roster.parse("role cook: 1\nvolunteer Rene: 50%, cook\nvolunteer Renée: 50%")
+  latin_1 = system.decode_file_name(concat(["Ren", [u8(0xe9)], "e"]))
+  expect apply(team, [latin_1]) fails UnknownName { name: latin_1 }
+}
+
 test "one more confirmation never lowers the chance, whoever is invited" (
   wanted: [model.Need; 4],
   drawn: List<model.Member>,
