@@ -10,7 +10,7 @@ import ./rota {
 import ./shortfall { Latecomers, Shortfall, are_alike, closed_just_if_short, lack_the_same }
 import ./team { Person, Team, ignores_skills, is_reserve }
 
-part proofs/forecast, proofs/more_reserves, proofs/any_skill
+part proofs/forecast, proofs/more_reserves, proofs/any_skill, proofs/surer_people
 
 // Each person has `out_of` equally likely cases, so the team has their product.
 pub spec fn all_cases(people: [Person]) -> Int {
