@@ -83,7 +83,5 @@ pub proof fn confirming_never_hurts(
   claim covered_cases(before, invited) <= covered_cases(after, invited)
   claim all_cases(before.people) == all_cases(after.people)
 
-  prove is_as_sure(before, after)
-
   surer_never_hurts(before, after, invited)
 }
