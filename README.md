@@ -79,6 +79,46 @@ best group needn't contain the one above it. Exact chances are compared, so 2/3 
 If nobody need be invited, it says `Already met, with no reserve.` If no group is enough, it says
 `Out of reach`, with the chance and the skills that are still short if every reserve is invited.
 
+## Marking who has confirmed
+Give `--confirmed NAME` once for each person who is definitely coming. They count as 100%, whatever
+the roster says, so it can stay as it is for next week.
+
+    tmp/covered --confirmed hana --confirmed Ann examples/saturday.txt
+
+That prints:
+
+    Team as read: 8 volunteers and 2 reserves, including 3 passengers
+    Confirmed: Ann, Hana
+
+    Skill        Places  Volunteers  Reserves
+    driver            1           3         0
+    first aider       1           3         1
+    cook              3           6         1
+
+    Chance of opening      94.60%  exactly 189201/200000
+    Chance of not opening   5.40%  exactly 10799/200000
+
+    Skill in short supply  Chance  Share of closures
+    cook                    5.40%            100.00%
+    driver                  4.47%             82.86%
+    first aider             4.47%             82.86%
+    (Short means that one more person with the skill would fill another place.
+    Several skills can be short at once.)
+
+    Best reserve to invite: Ian
+
+    If you invite   Gain  Chance of opening
+    Ian            4.50%             99.10%  exactly 792809/800000
+    Jo             3.47%             98.07%  exactly 490359/500000
+
+A reserve who has confirmed, like Hana, is a volunteer throughout the report, and for any `--target`.
+Once they all have, it says `No reserve is left to invite.` Names match as they do in the roster, and
+one with a space needs quotes. A name that isn't a person there is refused, with exit code 2.
+
+**A passenger who has confirmed is still absent whenever their ride is.** If Bo confirms, he's sure
+to come if Ann does, so confirm Ann too once you've heard from her. If he has found another way
+there, take `rides with Ann` off his line.
+
 ## The roster
 - `role NAME: COUNT` says how many people a role takes. Give 0 for one that this shift doesn't need.
 - `volunteer NAME: CHANCE, SKILL, ...` is someone who is expected. Each skill is a role's name, and
@@ -177,10 +217,18 @@ One step of reading is proved too. When it puts each ride before their passenger
 once, with their own chance, skills and ride. That it ends, and refuses only rides that go round in
 a circle, is only tested.
 
+So is marking who has confirmed, given which spellings are the same name:
+- Everyone who is named becomes a volunteer at 100%, with the same skills and ride, and nobody else
+  is changed. All that's proved above then holds for that team.
+- Confirming someone never lowers the chance of opening, whoever else has confirmed or is invited.
+- A name is refused just if it isn't a person's in the roster, or isn't UTF-8.
+
 So is how the command puts those steps together, at any memory limit:
 - If it answers and exits with 0, its output is the whole text of a report, and that report is on
-  the team and the target that were read. It never gives up for memory once it has begun to print.
-- If reading finds a mistake, it exits with 1. The memory limit only applies after that.
+  the team, the confirmations and the target that were read. It never gives up for memory once it
+  has begun to print.
+- If reading finds a mistake, it exits with 1. Otherwise, if a confirmed name is refused, it exits
+  with 2 and prints no report. The memory limit only applies after that.
 
 Nothing is proved about how a report's text is written from the team and its exact numbers, or about
 how much time and memory the work takes.
@@ -199,7 +247,8 @@ proofs rely on those. That reading refuses a roster before it could fail one is 
 - **Printing the answer:** describing the team as it was read, the rounding, the lowest terms, the
   gains, the shares of closures and the order of the shortages. On drawn rosters of up to six roles
   and nine people, with their lines in any order, every printed line is compared with a plain
-  model's. So is a target's part, for targets at, just below and just above a group's chance.
+  model's. So is a target's part, for targets at, just below and just above a group's chance,
+  and the whole report with drawn confirmations.
 - **The work that a target adds.** test/target.sh limits the time for lists of 10 to 40 reserves. It
   checks that a small group is found in 50 MB, and that a target that's out of reach doesn't mean
   trying every group. Rough bounds decide when to stop searching and weigh everyone together.
