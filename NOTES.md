@@ -1,11 +1,11 @@
 # Notes
 
 ## Open questions
-- **Should a passenger who has confirmed count as coming even if their ride doesn't?** The ticket for
-  `--confirmed` says that they're certain to be there, but rule 2 says that they're absent whenever
-  their ride is. Rule 2 is kept: they're certain to come if their ride does. So the chance may be
-  lower than the coordinator expects, until the ride is confirmed too. If someone has found another
-  way there, `rides with` has to be taken off their line.
+- **Should a passenger who has confirmed count as coming even if their ride doesn't?** The ticket
+  for `--confirmed` says that they're certain to be there, but rule 2 says that they're absent
+  whenever their ride is. Rule 2 is kept: they're certain to come if their ride does. So the chance
+  may be lower than the coordinator expects, until the ride is confirmed too. If someone has found
+  another way there, `rides with` has to be taken off their line.
 
 ## Rules that must always hold
 1. One person never fills two roles at once.

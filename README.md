@@ -111,9 +111,10 @@ That prints:
     Ian            4.50%             99.10%  exactly 792809/800000
     Jo             3.47%             98.07%  exactly 490359/500000
 
-A reserve who has confirmed, like Hana, is a volunteer throughout the report, and for any `--target`.
-Once they all have, it says `No reserve is left to invite.` Names match as they do in the roster, and
-one with a space needs quotes. A name that isn't a person there is refused, with exit code 2.
+A reserve who has confirmed, like Hana, is a volunteer throughout the report, and for any
+`--target`. Once they all have, it says `No reserve is left to invite.` Names match as they do in
+the roster, and one with a space needs quotes. A name that isn't a person there is refused, with
+exit code 2.
 
 **A passenger who has confirmed is still absent whenever their ride is.** If Bo confirms, he's sure
 to come if Ann does, so confirm Ann too once you've heard from her. If he has found another way

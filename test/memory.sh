@@ -84,7 +84,7 @@ done
 # So does a mistyped name after --confirmed.
 grep -v cok long.txt > valid.txt
 run --memory 50 --confirmed Zed valid.txt
-[ "$code" = 2 ] && [ "$printed" = "$nothing" ] || fail "a mistyped name exited with $code, and not 2"
+[ "$code" = 2 ] && [ "$printed" = "$nothing" ] || fail "Zed: exited with $code, and not 2"
 
 # Each team below needs between 100 and 500 MB. At every limit, it has to get the whole report that
 # it gets with all the memory that it wants, or else be refused.
