@@ -191,6 +191,9 @@ takes about as much as a team in which every reserve is a volunteer, since that'
 need.
 
 ## What's proved
+The proofs are about working out the answer. Reading the roster and writing the report are only
+tested, apart from the steps named below. Nothing is proved about time or memory.
+
 For every team, of any size, once its roster has been read:
 - The chance of opening is exact, whichever reserves are invited. It equals the chance that you get
   by going through every turnout, where one person never fills two roles at once, and passengers are
@@ -208,31 +211,32 @@ For every team, of any size, once its roster has been read:
 - The suggested group reaches the target. No smaller group does, and none of its size has a higher
   chance. A tie goes by the roster's order.
 - Each row of a target's table is the best group of its size, with its exact chance, and is better
-  than every smaller group. A size is only left out if it's no better than a smaller one, or nobody.
-- A target is called already met just if it's reached with no reserve, and out of reach only if no
-  group reaches it. The chance and the shortages that go with that are those with everyone invited.
+  than every smaller group. A size is only left out if it's no better than a smaller one, or than
+  inviting nobody.
+- A target is called already met if it's reached with no reserve, and never otherwise.
+- A target is only called out of reach if no group reaches it. The chance and the shortages that
+  come with that answer are those with every reserve invited.
 - Working all of that out ends with an answer, unless memory or the stack runs out. The matching of
   people to roles is still checked on every call, and is proved to pass.
 
-One step of reading is proved too. When it puts each ride before their passengers, it keeps everyone
-once, with their own chance, skills and ride. That it ends, and refuses only rides that go round in
-a circle, is only tested.
+One step of reading is proved: sorting people so that each ride comes before their passengers keeps
+everyone once, with their own chance, skills and ride. That the sorting ends, and refuses only rides
+that go round in a circle, is only tested.
 
-So is marking who has confirmed, given which spellings are the same name:
+For `--confirmed`:
 - Everyone who is named becomes a volunteer at 100%, with the same skills and ride, and nobody else
   is changed. All that's proved above then holds for that team.
 - Confirming someone never lowers the chance of opening, whoever else has confirmed or is invited.
-- A name is refused just if it isn't a person's in the roster, or isn't UTF-8.
+- A name is refused if it matches nobody in the roster or isn't UTF-8, and never otherwise. Telling
+  whether two spellings match, and whether a name is UTF-8, is only tested.
 
-So is how the command puts those steps together, at any memory limit:
-- If it answers and exits with 0, its output is the whole text of a report, and that report is on
-  the team, the confirmations and the target that were read. It never gives up for memory once it
-  has begun to print.
+For the command as a whole, at any memory limit:
+- If it answers and exits with 0, it has printed a whole report and nothing else. It never gives up
+  for memory once it has begun to print.
+- The code that writes the report is given the team that was read, with your confirmations and your
+  target. That it asks for the right chances, and prints them correctly, is only tested.
 - If reading finds a mistake, it exits with 1. Otherwise, if a confirmed name is refused, it exits
   with 2 and prints no report. The memory limit only applies after that.
-
-Nothing is proved about how a report's text is written from the team and its exact numbers, or about
-how much time and memory the work takes.
 
 ## What's checked at run time
 As a team is built, the command checks that each chance is from 0% to 100%, that no role takes fewer
@@ -245,11 +249,11 @@ proofs rely on those. That reading refuses a roster before it could fail one is 
   read, or refused, just as it is by a second, plain reader. Names are tried with every cased
   letter, styled character, dash and quotation mark in Unicode. NOTES.md lists the mistakes that
   can't be seen. A target is read by the same code as a person's chance.
-- **Printing the answer:** describing the team as it was read, the rounding, the lowest terms, the
-  gains, the shares of closures and the order of the shortages. On drawn rosters of up to six roles
-  and nine people, with their lines in any order, every printed line is compared with a plain
-  model's. So is a target's part, for targets at, just below and just above a group's chance,
-  and the whole report with drawn confirmations.
+- **Writing the report:** passing the team and the target to the proved code, describing the team as
+  it was read, the rounding, the lowest terms, the gains, the shares of closures and the order of
+  the shortages. On drawn rosters of up to six roles and nine people, with their lines in any order,
+  every printed line is compared with a plain model's. So is a target's part, for targets at, just
+  below and just above a group's chance, and the whole report with drawn confirmations.
 - **The work that a target adds.** test/target.sh limits the time for lists of 10 to 40 reserves. It
   checks that a small group is found in 50 MB, and that a target that's out of reach doesn't mean
   trying every group. Rough bounds decide when to stop searching and weigh everyone together.
