@@ -104,6 +104,18 @@ test "a mistake in the roster exits with 1, and prints no answer" with scenarios
   })
 }
 
+test "a ride that's written before the colon is refused" with scenarios {
+  (line, people) = each(
+    (3, "volunteer Ann: 50%\nvolunteer Bo (rides with Ann): 90%, cook\n"),
+    (2, "reserve Bo RIDES  With Ann: 90%, cook\nvolunteer Ann: 50%\n"),
+  )
+  stderr = "covered: line {line}: a ride goes after the chance, as in 'Bo: 90%, rides with Ann'\n"
+  with_tool(() => {
+    expect run_command("-", input: "role cook: 1\n{people}")
+      == CommandResult { exit_code: 1, stderr }
+  })
+}
+
 test "a missing file or a wrong command line exits with 2" with scenarios {
   with_tool(() => {
     expect run_command("x")
