@@ -45,6 +45,11 @@ const other_line_ends: List<Text> = [
 ]
 
 pub fn parse(input: [u8]) -> Team {
+  // No ride is taken for part of a name.
+  claim if succeeds {
+    every person in result.people { not names.key(person.name).contains("rides with") }
+  }
+
   var roles = List<Role>(), listings = List<(Int, Listing)>()
   var role_at = Positions(), person_at = Positions()
   plain_input = with_plain_line_ends(input)

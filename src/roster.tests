@@ -89,6 +89,21 @@ test "a skill or a ride is found in another spelling" {
   expect team.people[1].skills == [0] and team.people[1].ride == 0
 }
 
+test "wherever a ride is written in someone's line, it counts or it's refused" {
+  line = "{each("volunteer", "reserve")} Bo Ray: 90%, cook"
+  words = each("rides with", "RİDES\u{a0} With", "ri\u{200b}des\tｗith")
+  (opening, closing) = each(("", ""), (" ", " "), (" (", ")"), (", ", ""), (" - ", ""))
+  for at in 0..=line.size {
+    written = "{line[..at]}{opening}{words} Ann{closing}{line[at..]}"
+    team = parse("role cook: 1\nvolunteer Ann: 50%\n{written}") catch e {
+      expect e is :at_line(3, _)
+      continue
+    }
+
+    expect team.people.any(person => person.line == 3 and person.ride is not none)
+  }
+}
+
 type Seat = Int where 0 <= it < 5
 
 test "everyone keeps their own ride, unless the rides go round in a circle" (rides: [Seat?; 5]) {
