@@ -23,6 +23,7 @@
 11. A target is only called out of reach if no group reaches it.
 12. Confirming someone never lowers the chance of opening.
 13. A mistyped name after `--confirmed` is refused, and never quietly left out.
+14. `rides with` in a person's name is always refused.
 
 ## Other rules
 - Nobody is refused by head count, and nothing is estimated. An MB is 1,048,576 bytes.
@@ -44,9 +45,9 @@
 - If every reserve has confirmed, `No reserve is left to invite.` replaces the suggestion and the
   ranking. A roster that has none says `The roster lists no reserves.`
 - Rule 6 can't catch a slip that leaves a valid roster: a wrong number, a skill or a line that's
-  left out, a file that's cut short, or someone who is listed again under another name (`Ann` and
-  `Anne`, `José` and `JOSE`, or with a look-alike letter from another alphabet). So every report
-  begins with the team as it was read.
+  left out, a file that's cut short, a note in a name, or someone who is listed again under another
+  name (`Ann` and `Anne`, `José` and `JOSE`, or with a look-alike letter from another alphabet). So
+  every report begins with the team as it was read.
 - That starts with the numbers of volunteers, reserves and passengers, without commas. A passenger
   is any volunteer or reserve who has a ride.
 - If anyone has confirmed, the very next line lists them, in the roster's order and spelling.

@@ -127,6 +127,9 @@ there, take `rides with Ann` off his line.
 - `reserve NAME: ...` is the same, for someone who only comes if they're invited.
 - `rides with NAME`, among the skills, makes someone a passenger. Their chance is then the chance
   that they come if their ride does. Apart from rides, people cancel independently.
+- The ride goes after the chance. A person's name with `rides with` anywhere in it is refused,
+  whatever its case or spacing. Any other note, as in `Ann (van)` or `Bo (reserve)`, is just part of
+  the name.
 
 **A shared cause, such as a storm that keeps everyone at home, isn't counted.** So the true chance
 of opening may be lower than the one that's printed.

@@ -45,6 +45,7 @@ fn role_sentence(role: Line, roles: [Line]) -> Text {
 }
 
 fn person_sentence(person: Line, roles: [Line], people: [Line]) -> Text {
+  if as_seen(person.name).contains("rides with") { fail Refused {} }
   skill_items = person.items[1..].filter(item => not is_ride(item))
   skills = Set.of(skill_items.map(item => named(item, roles).name)).keys().sorted()
 

@@ -1,7 +1,7 @@
 // Reads a roster into a team. Its lines may come in any order, and names are compared by their
 // keys.
 import ./names
-import ./roster_line { Listing, Mistake }
+import ./roster_line { Listing, Mistake, holds_a_ride }
 import ./team { Person, Role, Team }
 
 pub type Error = no_roles | at_line(Int, Problem)
@@ -47,13 +47,15 @@ const other_line_ends: List<Text> = [
 pub fn parse(input: [u8]) -> Team {
   // No ride is taken for part of a name.
   claim if succeeds {
-    every person in result.people { not names.key(person.name).contains("rides with") }
+    every person in result.people { not holds_a_ride(person.name) }
   }
 
   var roles = List<Role>(), listings = List<(Int, Listing)>()
   var role_at = Positions(), person_at = Positions()
   plain_input = with_plain_line_ends(input)
   for index, marked in plain_input.split('\n').list() {
+    invariant every each in listings { not holds_a_ride(each.1.name) }
+
     line = index + 1
     text = marked.strip_prefix(byte_order_mark) else marked
     entry = roster_line.parse(text) catch mistake { fail Error.at_line(line, :malformed(mistake)) }
@@ -72,6 +74,7 @@ pub fn parse(input: [u8]) -> Team {
 
   if roles.is_empty() { fail Error.no_roles }
   people = listings.map(((line, listing)) => look_up(listing, line, role_at, person_at))
+  prove every person in people { not holds_a_ride(person.name) }
   Team { roles, people: with_rides_first(people) }
 }
 
@@ -87,6 +90,8 @@ fn add_name(edit positions: Positions, name: Str, line: Int) {
 }
 
 fn look_up(listing: Listing, line: Int, role_at: Positions, person_at: Positions) -> Person {
+  claim if succeeds { result.name == listing.name }
+
   var skills = List<Int>()
   for name in listing.skills {
     skills.push_unique(

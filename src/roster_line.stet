@@ -19,6 +19,7 @@ pub table Mistake | message: Str {
   no_colon        | "expected a colon after the name, as in 'role cook: 3'"
   bad_name        | "a name can't be blank or have a comma in it"
   ride_as_role    | "a role's name can't start with 'rides with'"
+  ride_in_name    | "a ride goes after the chance, as in 'Bo: 90%, rides with Ann'"
   bad_need        | "expected the number of people that the role takes, as in 'role cook: 3'"
   bad_chance      | "expected a chance from 0% to 100% after the name, such as 90%, 87.5% or 2/3"
   long_number     | "a number has too many digits"
@@ -26,8 +27,12 @@ pub table Mistake | message: Str {
   two_rides       | "a person can only have one ride"
 }
 
+pub spec fn holds_a_ride(name: Str) -> Bool { names.key(name).contains("rides with") }
+
 // Returns none for a blank line or a comment.
 pub fn parse(line: [u8]) -> Entry? {
+  claim if succeeds and result is some(:person(listing)) { not holds_a_ride(listing.name) }
+
   text = names.single_spaced(line.utf8() else fail Mistake.not_utf8)
   if text.is_empty() or text.starts_with("#") { return none }
 
@@ -35,11 +40,13 @@ pub fn parse(line: [u8]) -> Entry? {
   (kind, name) = first_word(heading)
   if kind is not "role" | "volunteer" | "reserve" { fail Mistake.unknown_kind }
   details = after_colon else fail Mistake.no_colon
-  if names.key(name).is_empty() or name.has(',') { fail Mistake.bad_name }
+  key = names.key(name)
+  if kind != "role" and key.contains("rides with") { fail Mistake.ride_in_name }
+  if key.is_empty() or name.has(',') { fail Mistake.bad_name }
 
   if kind == "role" {
     // Nobody could list this role as a skill, since it would be read as their ride.
-    if "{names.key(name)} ".starts_with("rides with ") { fail Mistake.ride_as_role }
+    if "{key} ".starts_with("rides with ") { fail Mistake.ride_as_role }
     return :role(Role { name, need: parse_digits(details.trim(), :bad_need) })
   }
 

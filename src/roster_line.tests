@@ -21,6 +21,12 @@ test "a person has a chance, and then skills and a ride in any order" {
     and bo.skills.is_empty()
 }
 
+test "a note that isn't a ride is part of the name" {
+  name = each("Ann (van)", "Bo (reserve)", "Cy (rides a bike)")
+  expect parse("volunteer {name}: 50%") is some(:person(listing)) and listing.name == name
+  expect parse("role mate who rides with the driver: 1") is some(:role(_))
+}
+
 test "any whitespace reads as one space" {
   gap = each("  ", "\t", "\u{a0}", "\u{202f} ")
   plain = "volunteer Ann Lee : 90 % , first aider , rides with Bo Ray"
@@ -47,6 +53,7 @@ test "each mistake is named" {
   expect parse(each("role cook", "volunteer Ann 90%")) fails :no_colon
   expect parse(each("role: 3", "volunteer Lee, Ann: 90%", "reserve \u{200b}: 9%")) fails :bad_name
   expect parse(each("role Rides  with Ann: 1", "role rides with: 0")) fails :ride_as_role
+  expect parse("reserve Bo{each(" ", ", ", "")}rides with Ann: 90%") fails :ride_in_name
   expect parse(each("role cook:", "role cook: -1", "role cook: 1.5")) fails :bad_need
   expect parse("volunteer Ann: cook, 90%") fails :bad_chance
   expect parse("role cook: 9223372036854775808") fails :long_number
