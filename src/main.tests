@@ -645,6 +645,7 @@ test "a passenger who has confirmed still waits for their ride to be invited" wi
   stdout = """
     Team as read: 1 volunteer and 1 reserve, including 1 passenger
     Confirmed: Quin
+    Quin has confirmed, but can only come if Mo does.
 
     Skill  Places  Volunteers  Reserves
     cook        1           1         0
@@ -666,6 +667,76 @@ test "a passenger who has confirmed still waits for their ride to be invited" wi
 
     """
   expect_report("--confirmed Quin", input, stdout)
+}
+
+const three_cars = """
+  role cook: 5
+  volunteer Cy: 70%, cook, rides with Bo
+  volunteer Ann (van): 80%, cook
+  volunteer Bo: 85%, cook, rides with Ann (van)
+  volunteer Dev: 100%, cook
+  volunteer Eve: 60%, cook, rides with Dev
+  volunteer Femi: 50%, cook, rides with Ann (van)
+  volunteer Gus: 60%, cook, rides with Femi
+  reserve Mo: 100%, cook
+  reserve Quin: 90%, cook, rides with Mo
+  """
+
+test "a confirmed passenger who may still be absent is shown with whom to ring" with scenarios {
+  stdout = """
+    Team as read: 8 volunteers and 1 reserve, including 6 passengers
+    Confirmed: Cy, Bo, Eve, Gus, Quin
+    Cy has confirmed, but can only come if Ann (van) does.
+    Bo has confirmed, but can only come if Ann (van) does.
+    Gus has confirmed, but can only come if Femi does.
+    Quin has confirmed, but can only come if Mo does.
+
+    Skill  Places  Volunteers  Reserves
+    cook        5           8         1
+
+    Quin can only come if Mo is invited.
+
+    Chance of opening      80.00%  exactly 4/5
+    Chance of not opening  20.00%  exactly 1/5
+
+    Skill in short supply  Chance  Share of closures
+    cook                   20.00%            100.00%
+    (Short means that one more person with the skill would fill another place.
+    Several skills can be short at once.)
+
+    No single reserve would raise the chance of opening.
+
+    """
+  options = "--confirmed quin --confirmed Bo --confirmed Gus --confirmed Eve --confirmed Cy"
+  expect_report(options, three_cars, stdout)
+}
+
+test "there's nobody to ring once the whole car has confirmed" with scenarios {
+  stdout = """
+    Team as read: 7 volunteers and 2 reserves, including 6 passengers
+    Confirmed: Cy, Ann (van), Bo
+
+    Skill  Places  Volunteers  Reserves
+    cook        5           7         2
+
+    Quin can only come if Mo is invited.
+
+    Chance of opening      80.00%  exactly 4/5
+    Chance of not opening  20.00%  exactly 1/5
+
+    Skill in short supply  Chance  Share of closures
+    cook                   20.00%            100.00%
+    (Short means that one more person with the skill would fill another place.
+    Several skills can be short at once.)
+
+    Best reserve to invite: Mo
+
+    If you invite    Gain  Chance of opening
+    Mo             20.00%            100.00%  exactly 1
+    Quin            0.00%             80.00%  exactly 4/5
+
+    """
+  expect_report("--confirmed Bo --confirmed Cy --confirmed 'ann (van)'", three_cars, stdout)
 }
 
 test "a mistyped name exits with 2, and prints no report" with scenarios {
