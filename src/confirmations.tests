@@ -1,3 +1,4 @@
+import ./as_read
 import ./chance { fraction }
 import ./forecast { Forecast }
 import ./model
@@ -69,5 +70,22 @@ test "one more confirmation never lowers the chance, whoever is invited" (
   for person in team.people {
     after = Forecast.of(apply(team, given + [person.name]), invited)
     expect after.covered.mul(before.total).compare(before.covered.mul(after.total)) >= 0
+  }
+}
+
+test "someone who has confirmed has a line about their ride just if they might be absent" (
+  drawn: List<model.Member>,
+  has_rung: [Bool; 6],
+) {
+  listed = team_of_members([0, 0, 0, 0, 1], drawn.first_items(6))
+  rung = List.filled_by(listed.people.size, at => at).filter(at => has_rung[at])
+  team = apply(listed, rung.map(at => listed.people[at].name))
+  for at in rung {
+    // Only they can fill the one place, so the shift opens just when they come.
+    var people = copy team.people
+    people[at].skills = [4]
+    might_be_absent = not Forecast.of(Team { ..team, people }, []).uncovered.is_zero()
+    warning = "\nPerson {at} has confirmed, but can only come if "
+    expect as_read.describe(team)[0].contains(warning) == might_be_absent
   }
 }

@@ -126,6 +126,21 @@ fn Roster.as_read(self) -> List<Text> {
 
   if confirmed.size > 0 { lines.push("Confirmed: {confirmed.join(", ")}") }
 
+  for line in @lines {
+    :member(at) = line else continue
+    if not @confirmed.has(at) { continue }
+    var ride = @members[at].ride
+    while ride is some(other)
+        and not @members[other].is_reserve
+        and @members[other].comes == out_of {
+      ride = @members[other].ride
+    }
+
+    if ride is some(unsure) {
+      lines.push("Person {at} has confirmed, but can only come if Person {unsure} does.")
+    }
+  }
+
   lines.push("Skill Places Volunteers Reserves")
   for line in @lines {
     :role(role) = line else continue
