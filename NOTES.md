@@ -1,11 +1,7 @@
 # Notes
 
 ## Open questions
-- **Should a passenger who has confirmed count as coming even if their ride doesn't?** The ticket
-  for `--confirmed` says that they're certain to be there, but rule 2 says that they're absent
-  whenever their ride is. Rule 2 is kept: they're certain to come if their ride does. So the chance
-  may be lower than the coordinator expects, until the ride is confirmed too. If someone has found
-  another way there, `rides with` has to be taken off their line.
+None.
 
 ## Rules that must always hold
 1. One person never fills two roles at once.
@@ -24,6 +20,7 @@
 12. Confirming someone never lowers the chance of opening.
 13. A mistyped name after `--confirmed` is refused, and never quietly left out.
 14. `rides with` in a person's name is always refused.
+15. Everyone shown as confirmed is certain to come, or has a line saying whom they depend on.
 
 ## Other rules
 - Nobody is refused by head count, and nothing is estimated. An MB is 1,048,576 bytes.
@@ -51,6 +48,8 @@
 - That starts with the numbers of volunteers, reserves and passengers, without commas. A passenger
   is any volunteer or reserve who has a ride.
 - If anyone has confirmed, the very next line lists them, in the roster's order and spelling.
+- The lines of rule 15 come directly under it, in the roster's order. Each names the first among the
+  person's ride, their ride's ride and so on who isn't a volunteer at 100%, counting confirmations.
 - Then comes every role, in the roster's order, even one with 0 places. It counts each volunteer and
   reserve with that skill once, whatever their chance or ride.
 - Then each person whose ride depends on a reserve gets a line, in the roster's order. It names the

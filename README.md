@@ -116,9 +116,10 @@ A reserve who has confirmed, like Hana, is a volunteer throughout the report, an
 the roster, and one with a space needs quotes. A name that isn't a person there is refused, with
 exit code 2.
 
-**A passenger who has confirmed is still absent whenever their ride is.** If Bo confirms, he's sure
-to come if Ann does, so confirm Ann too once you've heard from her. If he has found another way
-there, take `rides with Ann` off his line.
+**A passenger who has confirmed is still absent whenever their ride is.** If only Bo confirms, a
+line under `Confirmed:` says whom to ring: `Bo has confirmed, but can only come if Ann does.`
+Confirm Ann too once you've heard from her. If he has found another way there, take `rides with Ann`
+off his line.
 
 ## The roster
 - `role NAME: COUNT` says how many people a role takes. Give 0 for one that this shift doesn't need.

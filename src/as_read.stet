@@ -1,11 +1,11 @@
 // Describes the team as it was read, so that the coordinator can see a slip in a valid roster.
 import unicode { format_table }
 import ./names { printable }
-import ./team { Team }
+import ./team { Person, Team }
 
 // The parts that a report begins with.
 pub fn describe(team: Team) -> List<Text> {
-  heading = head_counts(team) + confirmed_names(team)
+  heading = head_counts(team) + confirmed_names(team) + rides_to_ring(team)
   [heading, skill_counts(team), dependents(team)].filter(text => not text.is_empty())
 }
 
@@ -39,29 +39,46 @@ fn skill_counts(team: Team) -> Text {
   format_table(rows, [:left, :right, :right, :right])
 }
 
-// Has a line for each person whose ride depends on a reserve, in the roster's order.
+// Has a line for each person whose ride depends on a reserve.
 fn dependents(team: Team) -> Text {
-  var lines = List<(Int, Text)>()
-  for at, depends_on in nearest_reserves(team) {
-    reserve = team.people[depends_on else continue]
-    person = team.people[at]
-    line = "{printable(person.name)} can only come if {printable(reserve.name)} is invited.\n"
-    lines.push((person.line, line))
+  var lines = ""
+  for (at, ride) in depending_on(team, person => person.is_reserve) {
+    lines.add("{name_of(team, at)} can only come if {name_of(team, ride)} is invited.\n")
   }
 
-  lines.sort_by(each => each.0)
-  lines.map(each => each.1).join("")
+  lines
 }
 
-// For each person, the position of the first reserve among their ride, their ride's ride and so on.
-fn nearest_reserves(team: Team) -> List<Int?> {
-  var nearest = List<Int?>()
-  for person in team.people {
+// Has a line for each person who has confirmed, but may still be absent.
+fn rides_to_ring(team: Team) -> Text {
+  var lines = ""
+  for (at, ride) in depending_on(team, may_stay_away) {
+    if not team.people[at].has_confirmed() { continue }
+    passenger = name_of(team, at)
+    lines.add("{passenger} has confirmed, but can only come if {name_of(team, ride)} does.\n")
+  }
+
+  lines
+}
+
+fn may_stay_away(person: Person) -> Bool {
+  person.is_reserve or person.attendance.comes < person.attendance.out_of
+}
+
+// Pairs each person with the first who counts among their ride, their ride's ride and so on, if any
+// does. The pairs are of positions, and are in the roster's order.
+fn depending_on(team: Team, counts: fn(Person) -> Bool) -> List<(Int, Int)> {
+  var nearest = List<Int?>(), pairs = List<(Int, Int)>()
+  for at, person in team.people {
     nearest.push(match person.ride {
       none => none
-      some(ride) => if team.people[ride].is_reserve { ride } else { nearest[ride] }
+      some(ride) => if counts(team.people[ride]) { ride } else { nearest[ride] }
     })
+
+    if nearest[at] is some(ride) { pairs.push((at, ride)) }
   }
 
-  nearest
+  pairs.sorted_by(pair => team.people[pair.0].line)
 }
+
+fn name_of(team: Team, at: Int) -> Text { printable(team.people[at].name) }
