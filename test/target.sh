@@ -153,3 +153,61 @@ expect_line 'Invite 3 reserves: Xi, Yo, Zu'
 } > exact.txt
 run 10 exact.txt --target 25% --memory 50
 expect_line 'Invite 2 reserves: Xi, Yo'
+
+# Writes a pool of reserves. It takes their skills, and then each one's chance as a percentage.
+pool() {
+  skills=$1
+  shift
+  printf '%s\n' "$@" | awk -v skills="$skills" '{ print "reserve R" NR ": " $0 "%, " skills }'
+}
+
+{ echo "role helper: 10"; seq 5 | sed 's/.*/volunteer V&: 80%, helper/'; } > regulars.txt
+pool helper $(seq 22 | sed 's/.*/80/') | cat regulars.txt - > helpers.txt
+run 10 helpers.txt --target 90%
+diff - added <<'END'
+Target: 90.00%, exactly 9/10
+Invite 10 reserves: R1, R2, R3, R4, R5, R6, R7, R8, R9, R10
+
+Best group                                 Gain  Chance of opening
+R1, R2, R3, R4, R5                       10.74%             10.74%  exactly 1048576/9765625
+R1, R2, R3, R4, R5, R6                   32.21%             32.21%  exactly 3145728/9765625
+R1, R2, R3, R4, R5, R6, R7               55.83%             55.83%  exactly 27262976/48828125
+R1, R2, R3, R4, R5, R6, R7, R8           74.73%             74.73%  exactly 182452224/244140625
+R1, R2, R3, R4, R5, R6, R7, R8, R9       87.02%             87.02%  exactly 1062207488/1220703125
+R1, R2, R3, R4, R5, R6, R7, R8, R9, R10  93.89%             93.89%  exactly 28654436352/30517578125
+END
+
+chances='70 85 60 75 90 65 80 55'
+pool helper $chances $chances $chances 70 85 60 75 90 65 | cat regulars.txt - > varied.txt
+run 10 varied.txt --target 90%
+diff - added <<'END'
+Target: 90.00%, exactly 9/10
+Invite 9 reserves: R2, R5, R7, R10, R13, R18, R21, R26, R29
+
+Best group                                  Gain  Chance of opening
+R2, R5, R13, R21, R29                     18.27%             18.27%  exactly 1784592/9765625
+R2, R5, R10, R13, R21, R29                47.34%             47.34%  exactly 4622589/9765625
+R2, R5, R10, R13, R18, R21, R29           72.21%             72.21%  exactly 282060549/390625000
+R2, R5, R10, R13, R18, R21, R26, R29      87.47%             87.47%  exactly 27334904877/31250000000
+R2, R5, R7, R10, R13, R18, R21, R26, R29  94.57%             94.57%  exactly 295528814243/312500000000
+END
+
+chances='65 80 60 75 55 70 50'
+pool 'cook, server' $chances $chances $chances $chances 65 80 | cat volunteers.txt - > pool.txt
+run 10 pool.txt --target 94.6%
+diff - added <<'END'
+Target: 94.60%, exactly 473/500
+Invite 10 reserves: R2, R4, R6, R9, R11, R16, R18, R23, R25, R30
+
+Best group                                      Gain  Chance of opening
+R2                                            16.13%             61.78%  exactly 4942612938681/8000000000000
+R2, R9                                        29.73%             75.38%  exactly 30150743863017/40000000000000
+R2, R9, R16                                   39.16%             84.81%  exactly 169612255788921/200000000000000
+R2, R9, R16, R23                              44.53%             90.17%  exactly 901748051858793/1000000000000000
+R2, R9, R16, R23, R30                         47.14%             92.79%  exactly 185584487743137/200000000000000
+R2, R4, R9, R16, R23, R30                     48.21%             93.86%  exactly 18771063872557629/20000000000000000
+R2, R4, R9, R11, R16, R23, R30                48.67%             94.32%  exactly 75452710178890983/80000000000000000
+R2, R4, R9, R11, R16, R18, R23, R30           48.86%             94.51%  exactly 302416841953466391/320000000000000000
+R2, R4, R9, R11, R16, R18, R23, R25, R30      48.93%             94.58%  exactly 605311228223760867/640000000000000000
+R2, R4, R6, R9, R11, R16, R18, R23, R25, R30  48.96%             94.61%  exactly 6054807162440767113/6400000000000000000
+END
