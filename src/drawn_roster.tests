@@ -47,6 +47,15 @@ pub fn Roster.draw(edit rng: random.Rng, reserve_thirds: Int = 1) -> Roster {
   Roster { needs, members, lines, lists_reserves: members.any(member => member.is_reserve) }
 }
 
+// Gives most people the same skills, and takes away half of their rides.
+pub fn Roster.draw_pool(edit self, edit rng: random.Rng) {
+  skills = List.filled_by(@needs.size, role => role).filter(_ => rng.below(5) > 0)
+  for edit member in @members {
+    if rng.below(4) > 0 { member.skills = skills }
+    if rng.below(2) > 0 { member.ride = none }
+  }
+}
+
 // Has some people confirm, in any order and perhaps twice, and returns the options that say so.
 // Each becomes a volunteer who is always willing to come.
 pub fn Roster.draw_confirmations(edit self, edit rng: random.Rng) -> Text {

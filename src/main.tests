@@ -71,6 +71,21 @@ test "a drawn target prints the model's answer too" (seed: u64) with scenarios {
   )
 }
 
+test "a pool of like reserves gets the answer that trying every group gives" (seed: u64)
+    with scenarios {
+  set_time_limit(120s)
+  var rng = random.new(seed)
+  var drawn = Roster.draw(edit rng, reserve_thirds: 2 + rng.below(2))
+  drawn.draw_pool(edit rng)
+  input = drawn.text(edit rng)
+  (part, total) = drawn.draw_target(edit rng)
+  expect_lines(
+    "--target {part}/{total} -",
+    input,
+    drawn.answer() + drawn.target_answer(part, total),
+  )
+}
+
 test "drawn confirmations change the report and the target as they do the model's" (seed: u64)
     with scenarios {
   set_time_limit(120s)

@@ -211,3 +211,24 @@ R2, R4, R9, R11, R16, R18, R23, R30           48.86%             94.51%  exactly
 R2, R4, R9, R11, R16, R18, R23, R25, R30      48.93%             94.58%  exactly 605311228223760867/640000000000000000
 R2, R4, R6, R9, R11, R16, R18, R23, R25, R30  48.96%             94.61%  exactly 6054807162440767113/6400000000000000000
 END
+
+# Any pool of 30 is quick, even for a target that takes most of them, and the likeliest are invited.
+# It takes the volunteers, the pool's skills, and a formula for the chance of the reserve numbered n.
+check_pool() {
+  chances=$(seq 30 | awk "{ n = \$0; print $3 }")
+  pool "$2" $chances | cat "$1" - > drawn.txt
+  sed 's/^reserve/volunteer/' drawn.txt | "$PROGRAM" - > out
+  target=$(tr -d '>' < out | awk '/^Chance of opening/ { print $4 - 0.01 "%" }')
+  run 10 drawn.txt --target "$target"
+  size=$(awk '/^Invite/ { print $2 }' added)
+  likeliest=$(echo "$chances" | cat -n | sort -k2,2nr -k1,1n | head -n "$size" | sort -n |
+    awk '{ printf "%sR%d", (NR > 1 ? ", " : ""), $1 }')
+  expect_line "Invite $size reserves: $likeliest"
+}
+
+# The chances are equal, rising, falling, rising twice over, scattered, or often tied at nothing.
+for formula in 20 n '31 - n' '2 * n % 31' '11 * n % 31 + 0.0001' 'n * n % 5 * 10'; do
+  check_pool regulars.txt helper "$formula"
+  check_pool volunteers.txt 'cook, server' "$formula"
+  check_pool volunteers.txt 'driver, first aider, cook, server, key holder' "$formula"
+done
