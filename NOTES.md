@@ -21,6 +21,7 @@ None.
 13. A mistyped name after `--confirmed` is refused, and never quietly left out.
 14. `rides with` in a person's name is always refused.
 15. Everyone shown as confirmed is certain to come, or has a line saying whom they depend on.
+16. However quickly it's found, a target's answer is the one that trying every group would give.
 
 ## Other rules
 - Nobody is refused by head count, and nothing is estimated. An MB is 1,048,576 bytes.
@@ -82,3 +83,5 @@ None.
   no better than a smaller one, or than inviting nobody. Its gains are over inviting nobody.
 - A target that's out of reach shows the shortages with every reserve invited, as shares of the
   closures that remain. It still exits with 0.
+- Beside a team like the 12 volunteers of test/target.sh, any target takes ten seconds at most with
+  up to 30 reserves who have the same skills, and neither give nor take a ride.

@@ -5,12 +5,17 @@
 // usually far fewer than two to the power of the team's size.
 import big { Integer }
 import ./rota {
-  Skills, can_fill, can_stand_by, lacks, stand_ins, stand_ins_fill, takes_a_person_for_each_place,
+  Skills, can_fill, can_stand_by, lacks, order_is_ignored, stand_ins, stand_ins_fill,
+  takes_a_person_for_each_place,
 }
 import ./shortfall { Latecomers, Shortfall, are_alike, closed_just_if_short, lack_the_same }
 import ./team { Person, Team, ignores_skills, is_reserve }
 
-part proofs/forecast, proofs/more_reserves, proofs/any_skill, proofs/surer_people
+part proofs/forecast
+part proofs/more_reserves
+part proofs/any_skill
+part proofs/surer_people
+part proofs/lone_reserve
 
 // Each person has `out_of` equally likely cases, so the team has their product.
 pub spec fn all_cases(people: [Person]) -> Int {

@@ -1,9 +1,13 @@
-// Finds the best reserves to invite together, by weighing each group of them.
+// Finds the best reserves to invite together, by weighing each group of them that could be the
+// best.
 import big { Integer }
-import ./forecast { covered_cases, covered_weight, more_never_hurts, skills_only_hinder }
-import ./team { Team, ignores_skills, is_reserve }
+import ./forecast {
+  covered_cases, covered_weight, gains_in_proportion, is_lone_reserve, more_never_hurts,
+  skills_only_hinder, worth_of,
+}
+import ./team { Attendance, Team, ignores_skills, is_reserve }
 
-part proofs/groups
+part proofs/groups, proofs/pools
 
 // Some reserves' positions, in the roster's order, and the weight of the covered turnouts if
 // they're all invited.
@@ -69,6 +73,14 @@ pub fn best_of_size(team: Team, size: Int, best_smaller: Group) -> Group? {
 
   var best = copy best_smaller
   try_groups(team, team.ignoring_skills(), [], size, edit best)
+  prove every other: Choice {
+    if is_group(team, other.of) and other.of.size <= size {
+      not beats(team, other.of, best.reserves)
+    }
+  } by {
+    passing_over_never_wins(team, other, best.reserves, size)
+  }
+
   if best.reserves.size == size { best } else { none }
 }
 
@@ -86,6 +98,8 @@ fn try_groups(team: Team, easier: Team, chosen: [Int], size: Int, edit best: Gro
   claim never panics except ["deep recursion"]
   claim terminates
   decreases size - chosen.size
+
+  if passes_someone_over(team, chosen, size) { return }
 
   if chosen.size == size {
     if strands_someone(team, chosen) {
@@ -130,6 +144,37 @@ fn strands_someone(team: Team, group: [Int]) -> Bool {
       and team.people[ride].is_reserve
       and not group.has(ride)
   )
+}
+
+// Whether it's too late to choose someone who outranks one of those who are chosen.
+fn passes_someone_over(team: Team, chosen: [Int], size: Int) -> Bool {
+  proved require is_group(team, chosen)
+  claim if result {
+    every other: Choice { not completes(team, chosen, size, other.of) }
+  }
+
+  last = chosen.last() else return false
+  any other in 0..team.people.size {
+    (chosen.size == size or is_listed_before(team, other, last))
+      and not chosen.has(other)
+      and chosen.any(member => outranks(team, other, member))
+  }
+}
+
+// Of two reserves who have the same skills and travel alone, the likelier is the better one to
+// invite, whoever else is. If they're as likely, the one who is listed first wins the tie.
+fn outranks(team: Team, a: Int, b: Int) -> Bool {
+  claim result == ranks_higher(team, a, b)
+
+  first = team.people[a]
+  second = team.people[b]
+  if not first.is_reserve or not second.is_reserve or first.skills != second.skills { return false }
+
+  lead = first.attendance.lead_over(second.attendance)
+  (lead > 0 or (lead == 0 and is_listed_before(team, a, b)))
+    and first.ride is none
+    and second.ride is none
+    and team.people.all(person => person.ride != a and person.ride != b)
 }
 
 fn outdoes(team: Team, a: Group, b: Group) -> Bool {

@@ -58,6 +58,35 @@ test "the smallest of differences between groups decides" {
     == ["-", "Ann Cy", "Ann Bo Cy"]
 }
 
+test "in a pool, the likeliest go first, and equal chances tie however they're written" {
+  expect best_groups("""
+    role cook: 2
+    reserve Ann: 0%, cook
+    reserve Bo: 1/2, cook
+    reserve Cy: 50%, cook
+    reserve Di: 2/3, cook
+    """)
+    == ["-", "Bo Di", "Bo Cy Di", "-"]
+}
+
+test "someone who gives or takes a ride isn't ranked by their own chance" {
+  expect best_groups("""
+    role cook: 2
+    volunteer Ann: 10%, cook
+    volunteer Bo: 100%, cook, rides with Ed
+    reserve Cy: 90%, cook
+    reserve Ed: 50%, cook
+    """)[0]
+    == "Ed"
+  expect best_groups("""
+    role cook: 1
+    volunteer Ann: 10%
+    reserve Bo: 90%, cook, rides with Ann
+    reserve Cy: 50%, cook
+    """)[0]
+    == "Cy"
+}
+
 test "more places than a number can hold are never filled" {
   expect best_groups("""
     role cook: 9223372036854775807

@@ -6,6 +6,11 @@ pub data Role { name: Text, need: Int } where need >= 0
 // The chance that someone comes, as long as their ride does.
 pub data Attendance { comes: Int, out_of: Int } where 0 <= comes <= out_of and out_of > 0
 
+// Is above zero if this is the higher chance, and zero if they're equal.
+pub fn Attendance.lead_over(self, other: Attendance) -> i128 {
+  i128(@comes) * other.out_of - i128(other.comes) * @out_of
+}
+
 // Whether someone has said that they're definitely coming, and if so how the roster lists them.
 pub type Confirmation = unconfirmed | by_volunteer | by_reserve
 

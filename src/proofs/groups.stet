@@ -7,9 +7,12 @@ spec fn is_no_worse(team: Team, now: [Int], before: [Int]) -> Bool {
   }
 }
 
-// It's a group of this size that begins with `chosen`.
+// It's a group of this size that begins with `chosen`, and has the highest ranked of each pool.
 spec fn completes(team: Team, chosen: [Int], size: Int, members: [Int]) -> Bool {
-  is_group(team, members) and members.size == size and chosen.is_prefix_of(members)
+  is_group(team, members)
+    and members.size == size
+    and chosen.is_prefix_of(members)
+    and passes_over_nobody(team, members)
 }
 
 spec fn is_stranded(team: Team, group: [Int], member: Int) -> Bool {
