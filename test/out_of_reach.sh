@@ -52,3 +52,36 @@ r0                      55.06%             55.06%
 r1                      54.97%             54.97%
 r2                      54.97%             54.97%
 END
+
+# Writes a team in which everyone has up to three skills. It takes a seed, the volunteers, the
+# reserves, the roles, the places in each, and a formula for the chance of the person numbered p.
+draw_team() {
+  awk -v seed="$1" -v volunteers="$2" -v reserves="$3" -v roles="$4" -v need="$5" '
+    function below(n) { seed = (seed * 16807) % 2147483647; return seed % n }
+    BEGIN {
+      for (r = 0; r < roles; r++) print "role r" r ": " need
+      for (p = 0; p < volunteers + reserves; p++) {
+        printf "%s p%d: %d%%", (p < volunteers ? "volunteer" : "reserve"), p, ('"$6"')
+        for (s = 0; s < 3; s++) printf ", r%d", below(roles)
+        if (p > 0 && below(8) == 0) printf ", rides with p%d", below(p)
+        print ""
+      }
+    }'
+}
+
+# Tries a target that's only just too high, and then others with a role that nobody can fill.
+check_drawn() {
+  draw_team "$@" > team.txt
+  sed 's/^reserve/volunteer/' team.txt | "$PROGRAM" - > out
+  near=$(awk -F '[ /]+' '/^Chance of opening/ { printf "%.10f%%", 100 * $6 / $7 + 1e-10 }' out)
+  check_team "team $*" "$near"
+  echo "role nurse: 1" >> team.txt
+  check_team "team $*, with no nurse" 0.0001% 50%
+}
+
+check_drawn 1 8 14 6 2 50
+check_drawn 2 0 24 5 2 '5 + below(90)'
+check_drawn 3 12 12 5 2 75
+check_drawn 4 4 26 4 3 20
+check_drawn 5 16 10 6 2 'p < 16 ? 60 : 100 * below(2)'
+check_drawn 6 0 100 3 2 '1 + below(9)'
