@@ -85,3 +85,5 @@ None.
   closures that remain. It still exits with 0.
 - Beside a team like the 12 volunteers of test/target.sh, any target takes ten seconds at most with
   up to 30 reserves who have the same skills, and neither give nor take a ride.
+- Beyond the usual report, saying that a target is out of reach takes at most five times as long as
+  a team in which every reserve is a volunteer, plus a second.

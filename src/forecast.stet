@@ -160,10 +160,15 @@ pub fn Forecast.of(team: Team, invited: [Int]) -> Forecast {
   Forecast { total, covered, uncovered, short }
 }
 
+// A rough measure of processor time, for comparing one job with another.
+pub type Work = F64
+
 // The weight of the covered turnouts alone. It's usually much less work than a forecast, which has
 // to follow a turnout that can't open to the end, to see what it's short of.
-pub fn covered_weight(team: Team, invited: [Int]) -> Integer {
-  claim result.value() == covered_cases(team, invited)
+//
+// It tells `before_step` of the work that it's about to do, and stops if that fails.
+pub fn covered_weight<E>(team: Team, invited: [Int], before_step: fn(Work) fails E) -> Integer {
+  claim if succeeds { result.value() == covered_cases(team, invited) }
   claim never panics except ["deep recursion"]
   claim terminates
 
@@ -174,6 +179,7 @@ pub fn covered_weight(team: Team, invited: [Int]) -> Integer {
     invariant outcome_weight(team.people, invited, :opens, at, weights)
       == covered_cases(team, invited)
 
+    before_step(work_to_weigh(team, invited, at, weights))
     weights = weigh_person(team, invited, at, weights)
     if is_expected(team.people, invited, at) { still_to_come -= 1 }
     drop_hopeless(team, invited, at + 1, still_to_come, edit weights)
@@ -183,51 +189,109 @@ pub fn covered_weight(team: Team, invited: [Int]) -> Integer {
   weight_covered(weights)
 }
 
+// The turnouts that might still open, once the people before position `at` have been weighed.
+pub type Draft {
+  pub readonly at: Size = 0,
+  pub readonly work: Work = 0.0,
+  still_to_come: Int,
+  weights: Weights,
+  unfollowed: Integer,  // the weight of those that there wasn't room for
+}
+
+pub spec fn Draft.is_for(self, team: Team, invited: [Int]) -> Bool {
+  @at <= team.people.size
+    and have_every_role(team, @weights)
+    and @still_to_come == expected_from(team.people, invited, @at)
+}
+
+pub fn Draft.new(team: Team, invited: [Int]) -> Draft {
+  claim result.is_for(team, invited)
+
+  still_to_come = count_expected(team.people, invited)
+  Draft { still_to_come, weights: before_anyone(team), unfollowed: Integer.from_int(0) }
+}
+
+// How many turnouts it's following.
+pub fn Draft.width(self) -> Size { @weights.size }
+
+// Weighs the next person.
+pub fn Draft.advance(edit self, team: Team, invited: [Int]) {
+  proved require @is_for(team, invited) and @at < team.people.size
+  claim @is_for(team, invited) and @at == old @at + 1
+  claim never panics except ["deep recursion"]
+  claim terminates
+
+  @work += work_to_weigh(team, invited, @at, @weights)
+  @weights = weigh_person(team, invited, @at, @weights)
+  @unfollowed = @unfollowed.mul_int(team.people[@at].attendance.out_of)
+  if is_expected(team.people, invited, @at) { @still_to_come -= 1 }
+  @at += 1
+  drop_hopeless(team, invited, @at, @still_to_come, edit @weights)
+}
+
 // The weight of the covered turnouts is from `low` to `high`.
 pub data Bounds {
   low: Integer,
   high: Integer,
-  width: Int,  // the most turnouts that were followed at once
+  work: Work,  // a forecast would take at least this much
 }
 
 // Follows only the likeliest turnouts, and counts the others as covered in `high` but not in `low`.
 // A few hundred often have nearly all of the weight, where an exact answer would take millions.
-pub fn Bounds.of(team: Team, invited: [Int], max_width: Size) -> Bounds {
+pub fn Draft.bounds(self, team: Team, invited: [Int], max_width: Size) -> Bounds {
+  proved require @is_for(team, invited)
   claim never panics except ["deep recursion"]
   claim terminates
 
-  var weights = before_anyone(team), unfollowed = Integer.from_int(0), width = 1
-  var still_to_come = count_expected(team.people, invited)
-  for at, person in team.people {
-    invariant have_every_role(team, weights)
-    invariant still_to_come == expected_from(team.people, invited, at)
+  var rough = @narrowed(max_width)
+  while rough.at < team.people.size {
+    invariant rough.is_for(team, invited)
+    decreases team.people.size - rough.at
 
-    weights = weigh_person(team, invited, at, weights)
-    if is_expected(team.people, invited, at) { still_to_come -= 1 }
-    drop_hopeless(team, invited, at + 1, still_to_come, edit weights)
-    dropped = drop_lightest(edit weights, max_width)
-    unfollowed = unfollowed.mul_int(person.attendance.out_of).add(dropped)
-    width = max(width, weights.size)
+    if rough.width() > max_width { rough = rough.narrowed(max_width) }
+    rough.advance(team, invited)
   }
 
-  low = weight_covered(weights)
-  Bounds { low, high: low.add(unfollowed), width }
+  low = weight_covered(rough.weights)
+  Bounds { low, high: low.add(rough.unfollowed), work: rough.work }
 }
 
-// Keeps at most this many turnouts, and returns the weight of the others.
-fn drop_lightest(edit weights: Weights, count: Size) -> Integer {
-  var dropped = Integer.from_int(0)
-  if weights.size <= count { return dropped }
+// Keeps this many of the heaviest turnouts.
+fn Draft.narrowed(self, count: Size) -> Draft {
+  claim result.at == @at and result.still_to_come == @still_to_come
+  claim every turnout, _ in result.weights { @weights.has(turnout) }
 
-  var heaviest_first = weights.values()
+  var heaviest_first = @weights.values()
   heaviest_first.sort_with((a, b) => a.compare(b) > 0)
-  too_light = heaviest_first[count]
-  for weight in heaviest_first {
-    if weight.compare(too_light) <= 0 { dropped = dropped.add(weight) }
+  cut = heaviest_first.get(count) else return self
+
+  // If people have equal chances, most turnouts may tie at the cut.
+  var ties_to_keep = heaviest_first[..count].count(weight => weight == cut)
+  var weights = Weights(), unfollowed = copy @unfollowed
+  for turnout, weight in @weights {
+    if weight.compare(cut) > 0 {
+      weights[turnout] = weight
+    } else if weight == cut and ties_to_keep > 0 {
+      weights[turnout] = weight
+      ties_to_keep -= 1
+    } else {
+      unfollowed = unfollowed.add(weight)
+    }
   }
 
-  weights.retain((_, weight) => weight.compare(too_light) > 0)
-  dropped
+  Draft { at: @at, work: @work, still_to_come: @still_to_come, weights, unfollowed }
+}
+
+// A turnout costs more for each helper, and several times more if a newcomer has to be matched.
+fn work_to_weigh(team: Team, invited: [Int], at: Int, weights: Weights) -> Work {
+  is_invited = invited.has(at)
+  var work = 0.0
+  for turnout, _ in weights {
+    may_come = ways_to_come(team.people[at], is_invited, turnout.absent_rides) > 0
+    work += (5.0 + F64(turnout.shortfall.helpers.size)) * if may_come { 5.0 } else { 1.0 }
+  }
+
+  work
 }
 
 fn before_anyone(team: Team) -> Weights {

@@ -69,15 +69,15 @@ test "dropping hopeless turnouts gives the full forecast's chance" (
 ) {
   team = team_of_members(wanted.map(need => Int(need)), drawn.first_items(12))
   for invited in List.filled_by(team.people.size, at => copy [at][..]) + [positions_of(is_asked)] {
-    expect covered_weight(team, invited) == Forecast.of(team, invited).covered
+    expect covered_weight(team, invited, _ => {}) == Forecast.of(team, invited).covered
   }
 }
 
 test "a turnout is kept while the invited reserve could still fill its last place" {
   reserve = Person { ..volunteer(1, 2, [0]), is_reserve: true }
   team = team_of([2], [volunteer(1, 1, [0]), volunteer(0, 1, [0]), reserve])
-  expect covered_weight(team, [2]).to_int() == 1
-  expect covered_weight(team, []).is_zero()
+  expect covered_weight(team, [2], _ => {}).to_int() == 1
+  expect covered_weight(team, [], _ => {}).is_zero()
 }
 
 test "bounds hold the exact weight, and meet if there's room for every turnout" (
@@ -87,13 +87,19 @@ test "bounds hold the exact weight, and meet if there's room for every turnout" 
 ) {
   team = team_of_members(wanted.map(need => Int(need)), drawn.first_items(12))
   invited = positions_of(is_asked)
-  exact = covered_weight(team, invited)
-  for max_width in [1, 2, 5, 20] {
-    bounds = Bounds.of(team, invited, max_width)
-    expect bounds.low.compare(exact) <= 0 and exact.compare(bounds.high) <= 0
-    expect bounds.width <= max_width
-  }
+  exact = covered_weight(team, invited, _ => {})
+  var draft = Draft.new(team, invited)
+  loop {
+    widest = draft.bounds(team, invited, 1 << 12)
+    expect widest.low == exact and widest.high == exact
+    for max_width in [1, 2, 5, 20] {
+      bounds = draft.bounds(team, invited, max_width)
+      expect bounds.low.compare(exact) <= 0 and exact.compare(bounds.high) <= 0
+      expect bounds.work <= widest.work
+      expect draft.narrowed(max_width).width() == min(draft.width(), max_width)
+    }
 
-  widest = Bounds.of(team, invited, 1 << 12)
-  expect widest.low == exact and widest.high == exact
+    if draft.at == team.people.size { return }
+    draft.advance(team, invited)
+  }
 }

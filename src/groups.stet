@@ -2,9 +2,10 @@
 // best.
 import big { Integer }
 import ./forecast {
-  covered_cases, covered_weight, gains_in_proportion, is_lone_reserve, more_never_hurts,
-  skills_only_hinder, worth_of,
+  covered_cases, gains_in_proportion, is_lone_reserve, more_never_hurts, skills_only_hinder,
+  worth_of,
 }
+import ./lookout { Lookout }
 import ./team { Attendance, Team, ignores_skills, is_reserve }
 
 part proofs/groups, proofs/pools
@@ -57,22 +58,24 @@ pub spec fn is_unbeaten(team: Team, members: [Int], size: Int) -> Bool {
 }
 
 // Returns the best group of this size, or none if it's no better than the best smaller one.
-pub fn best_of_size(team: Team, size: Int, best_smaller: Group) -> Group? {
+pub fn best_of_size(team: Team, size: Int, best_smaller: Group, edit lookout: Lookout) -> Group? {
   proved require is_exact(team, best_smaller)
     and best_smaller.reserves.size < size <= team.people.size
   proved require is_unbeaten(team, best_smaller.reserves, size - 1)
-  claim match result {
-    none => is_unbeaten(team, best_smaller.reserves, size)
-    some(group) => is_exact(team, group)
+  claim if succeeds and result is none { is_unbeaten(team, best_smaller.reserves, size) }
+  claim if succeeds and result is some(group) {
+    is_exact(team, group)
       and group.reserves.size == size
       and is_unbeaten(team, group.reserves, size)
   }
 
+  claim lookout.team == old lookout.team and lookout.target == old lookout.target
+  claim if fails { lookout.outlook is :out_of_reach(_) }
   claim never panics except ["deep recursion"]
   claim terminates
 
   var best = copy best_smaller
-  try_groups(team, team.ignoring_skills(), [], size, edit best)
+  try_groups(team, team.ignoring_skills(), [], size, edit best, edit lookout)
   prove every other: Choice {
     if is_group(team, other.of) and other.of.size <= size {
       not beats(team, other.of, best.reserves)
@@ -85,20 +88,33 @@ pub fn best_of_size(team: Team, size: Int, best_smaller: Group) -> Group? {
 }
 
 // Weighs each group of this size that begins with `chosen`, and keeps any that outdoes the best.
-fn try_groups(team: Team, easier: Team, chosen: [Int], size: Int, edit best: Group) {
+fn try_groups(
+  team: Team,
+  easier: Team,
+  chosen: [Int],
+  size: Int,
+  edit best: Group,
+  edit lookout: Lookout,
+) {
   proved require ignores_skills(team, easier)
   proved require is_group(team, chosen) and chosen.size <= size <= team.people.size
   proved require is_exact(team, best) and is_unbeaten(team, best.reserves, size - 1)
   claim is_exact(team, best) and is_no_worse(team, best.reserves, old best.reserves)
   claim best.reserves == old best.reserves or best.reserves.size == size
   claim every other: Choice {
-    if completes(team, chosen, size, other.of) { not beats(team, other.of, best.reserves) }
+    if succeeds and completes(team, chosen, size, other.of) {
+      not beats(team, other.of, best.reserves)
+    }
   }
 
+  claim lookout.team == old lookout.team and lookout.target == old lookout.target
+  claim if fails { lookout.outlook is :out_of_reach(_) }
   claim never panics except ["deep recursion"]
   claim terminates
   decreases size - chosen.size
 
+  // Even a group that isn't weighed takes some work.
+  lookout.allow(F64(team.people.size) * F64(chosen.size))
   if passes_someone_over(team, chosen, size) { return }
 
   if chosen.size == size {
@@ -110,9 +126,9 @@ fn try_groups(team: Team, easier: Team, chosen: [Int], size: Int, edit best: Gro
     // Most groups lose to the best even if anyone could fill any place, which is far quicker to
     // weigh.
     proof skills_only_hinder(team, easier, chosen)
-    if covered_weight(easier, chosen).compare(best.covered) < 0 { return }
+    if lookout.weigh(easier, chosen).compare(best.covered) < 0 { return }
 
-    group = Group { reserves: chosen, covered: covered_weight(team, chosen) }
+    group = Group { reserves: chosen, covered: lookout.weigh(team, chosen) }
     if outdoes(team, group, best) {
       proof winner_is_no_worse(team, chosen, best.reserves)
       best = group
@@ -129,7 +145,7 @@ fn try_groups(team: Team, easier: Team, chosen: [Int], size: Int, edit best: Gro
     }
 
     if person.is_reserve and chosen.all(member => is_listed_before(team, member, next)) {
-      try_groups(team, easier, chosen + [next], size, edit best)
+      try_groups(team, easier, chosen + [next], size, edit best, edit lookout)
     }
   }
 }

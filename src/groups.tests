@@ -1,11 +1,16 @@
+import ./forecast { Forecast }
 import ./roster
+import ./target { Target }
 
 // The names in the best group of each size, or "-" for a size that's no better than a smaller one.
 fn best_groups(text: Str) -> List<Text> {
   team = roster.parse(text)
-  var best = Group { reserves: [], covered: covered_weight(team, []) }, found = List<Text>()
+  without_reserve = Forecast.of(team, [])
+  Forecast { total, covered, .. } = without_reserve
+  var lookout = Lookout.new(team, total, Target { part: 0, whole: 1 })
+  var best = Group { reserves: [], covered }, found = List<Text>()
   for size in 1..=team.people.count(person => person.is_reserve) {
-    if best_of_size(team, size, best) is some(group) {
+    if best_of_size(team, size, best, edit lookout) is some(group) {
       found.push(group.reserves.map(at => copy team.people[at].name).join(" "))
       best = group
     } else {

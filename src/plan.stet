@@ -1,7 +1,7 @@
 // Works out the fewest reserves to invite for a target.
-import big { Integer }
-import ./forecast { Bounds, Forecast, all_cases, covered_cases, more_never_hurts, short_cases }
+import ./forecast { Forecast, all_cases, covered_cases, more_never_hurts }
 import ./groups { Choice, Group, best_of_size, is_exact, is_unbeaten, no_list_does_better }
+import ./lookout { Lookout, has_everyone }
 import ./target { Target }
 import ./team { Team }
 
@@ -48,15 +48,6 @@ spec fn is_fewest(team: Team, suggested: [Int], target: Target) -> Bool {
   }
 }
 
-spec fn has_everyone(team: Team, forecast: Forecast) -> Bool {
-  forecast.covered.value() == covered_cases(team, team.reserves())
-    and forecast.total.value() == all_cases(team.people)
-    and forecast.short.size == team.roles.size
-    and every role, weight in forecast.short {
-      weight.value() == short_cases(team, team.reserves(), role)
-    }
-}
-
 pub fn Plan.of(team: Team, without_reserve: Forecast, target: Target) -> Plan {
   proved require is_baseline(team, without_reserve)
   claim (result is :already_met) == reaches(team, [], target)
@@ -77,35 +68,26 @@ pub fn Plan.of(team: Team, without_reserve: Forecast, target: Target) -> Plan {
 
   everyone = team.reserves()
   var best = Group { reserves: [], covered }, steps = List<Group>()
-  var outlook = Outlook.unknown, last_group_count = 1.0
+  var lookout = Lookout.new(team, total, target)
   for smaller in 0..everyone.size {
     invariant is_exact(team, best)
       and best.reserves == last_of(steps)
       and best.reserves.size <= smaller
     invariant are_best_steps(team, steps) and steps.size <= smaller
+    invariant lookout.team == team and lookout.target == target
 
     // The best of all the smaller groups falls short, so they all do.
     invariant is_unbeaten(team, best.reserves, smaller) and not reaches(team, best.reserves, target)
 
-    // A forecast with everyone invited can take far more time and memory than finding a small
-    // group. So it's only made once bounds show that it's needed, and the bounds only get about as
-    // much work as weighing each group of the last size would take.
-    if outlook is :unknown {
-      max_width = last_group_count * F64(Bounds.of(team, best.reserves, Size.largest()).width)
-      outlook = look_ahead(team, total, target, max_width)
-      if outlook is :too_high {
-        with_everyone = Forecast.of(team, everyone)
-        if not target.is_reached(with_everyone.covered, total) {
-          proof none_reach_if_all_cannot(team, everyone, target)
-          return :out_of_reach(with_everyone)
-        }
-      }
+    size = smaller + 1
+    spec before = best.reserves
+    better = best_of_size(team, size, best, edit lookout) catch _ {
+      :out_of_reach(with_everyone) = lookout.outlook else panic("the search stopped too soon")
+      proof none_reach_if_all_cannot(team, everyone, target)
+      return :out_of_reach(with_everyone)
     }
 
-    size = smaller + 1
-    last_group_count *= F64(everyone.size - smaller) / F64(size)
-    spec before = best.reserves
-    best = best_of_size(team, size, best) else continue
+    best = better else continue
     steps.push(best)
     if target.is_reached(best.covered, total) {
       proof first_to_reach_is_fewest(team, before, best.reserves, target)
@@ -116,22 +98,4 @@ pub fn Plan.of(team: Team, without_reserve: Forecast, target: Target) -> Plan {
   proof none_this_small_reach(team, best.reserves, everyone.size, target)
   proof none_reach_if_all_cannot(team, everyone, target)
   :out_of_reach(Forecast.of(team, everyone))
-}
-
-// How the target compares with the chance if every reserve is invited.
-type Outlook = unknown | within_reach | too_high
-
-// Tries tighter and tighter bounds. Its answer only decides what's worked out next.
-fn look_ahead(team: Team, total: Integer, target: Target, max_width: F64) -> Outlook {
-  var width = 1
-  while F64(width) <= max_width and width <= Size.max_items() {
-    decreases 2 * Size.max_items() - width
-
-    bounds = Bounds.of(team, team.reserves(), width)
-    if target.is_reached(bounds.low, total) { return :within_reach }
-    if not target.is_reached(bounds.high, total) { return :too_high }
-    width *= 2
-  }
-
-  :unknown
 }

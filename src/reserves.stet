@@ -84,7 +84,7 @@ fn invite_each(team: Team) -> List<Invitation> {
   var invitations = List<Invitation>()
   for reserve, person in team.people {
     if person.is_reserve {
-      covered = covered_weight(team, [reserve])
+      covered = covered_weight(team, [reserve], _ => {})
       invitations.push(Invitation { reserve, line: person.line, covered })
     }
   }

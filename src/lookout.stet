@@ -1,0 +1,103 @@
+// Finds out whether a target can be reached at all, while the search for a group goes on.
+//
+// A forecast with every reserve invited settles that, but can take far more time and memory than
+// finding a small group. So it's only made once bounds show that it's needed, and they're tightened
+// only as the search goes on. The search never does more work than that forecast is known to need,
+// and the bounds take up to about twice as much, so a target is called out of reach in about four
+// forecasts' time at most.
+import big { Integer }
+import ./forecast { Draft, Forecast, Work, all_cases, covered_cases, covered_weight, short_cases }
+import ./target { Target }
+import ./team { Team }
+
+// The search can stop, and the lookout has the forecast that shows why.
+pub data OutOfReach {}
+
+pub type Outlook = unknown | within_reach | out_of_reach(Forecast)
+
+pub type Lookout {
+  pub readonly team: Team,
+  pub readonly target: Target,
+  pub readonly outlook: Outlook = :unknown,
+  total: Integer,
+  draft: Draft,               // with every reserve invited
+  last_width: Size = 0,       // how many turnouts the last bounds followed
+  forecast_work: Work = 0.0,  // the least that the forecast could take
+  search_work: Work = 0.0,
+}
+  claim @draft.is_for(@team, @team.reserves())
+  claim if @outlook is :out_of_reach(forecast) {
+    has_everyone(@team, forecast)
+      and not @target.is_at_most(forecast.covered.value(), forecast.total.value())
+  }
+  claim every method { @team == old @team and @target == old @target }
+
+pub spec fn has_everyone(team: Team, forecast: Forecast) -> Bool {
+  forecast.covered.value() == covered_cases(team, team.reserves())
+    and forecast.total.value() == all_cases(team.people)
+    and forecast.short.size == team.roles.size
+    and every role, weight in forecast.short {
+      weight.value() == short_cases(team, team.reserves(), role)
+    }
+}
+
+// `total` is the weight of all the team's turnouts.
+pub fn Lookout.new(team: Team, total: Integer, target: Target) -> Lookout {
+  Lookout { team, target, total, draft: Draft.new(team, team.reserves()) }
+}
+
+// Weighs the covered turnouts for the search, which may use an easier team than the real one.
+pub fn Lookout.weigh(edit self, team: Team, invited: [Int]) -> Integer {
+  claim if succeeds { result.value() == covered_cases(team, invited) }
+  claim if fails { @outlook is :out_of_reach(_) }
+
+  covered_weight(team, invited, work => @allow(work))
+}
+
+// Looks far enough ahead to allow the search this much more work, or fails if there's no point.
+pub fn Lookout.allow(edit self, work: Work) {
+  claim fails == (@outlook is :out_of_reach(_))
+  claim never panics except ["deep recursion"]
+  claim terminates
+
+  @search_work += work
+  while @outlook is :unknown and @search_work > @forecast_work and @draft.at < @team.people.size {
+    decreases if @outlook is :unknown { 1 + @team.people.size - @draft.at } else { 0 }
+
+    @look_further()
+  }
+
+  if @outlook is :out_of_reach(_) { fail OutOfReach {} }
+}
+
+// The bounds only decide what's worked out next, so a wrong one couldn't change an answer.
+fn Lookout.look_further(edit self) {
+  proved require @draft.at < @team.people.size
+  claim if @outlook is :unknown { @draft.at == old @draft.at + 1 }
+  claim never panics except ["deep recursion"]
+  claim terminates
+
+  everyone = @team.reserves()
+  @draft.advance(@team, everyone)
+  @forecast_work = max(@forecast_work, @draft.work)
+
+  // Bounds are tried each time that the draft doubles, and at its end, where they're exact.
+  is_done = @draft.at == @team.people.size
+  width = if is_done { @draft.width() } else { @draft.width() / 2 }
+  if not is_done and (width == 0 or width < 2 * @last_width) { return }
+
+  bounds = @draft.bounds(@team, everyone, width)
+  @last_width = width
+  @forecast_work = max(@forecast_work, bounds.work)
+  is_too_high = not @target.is_reached(bounds.high, @total)
+  if not is_too_high and not @target.is_reached(bounds.low, @total) { return }
+
+  @draft = Draft.new(@team, everyone)  // This frees its memory.
+  @outlook = if is_too_high { exact_outlook(@team, @target) } else { :within_reach }
+}
+
+fn exact_outlook(team: Team, target: Target) -> Outlook {
+  forecast = Forecast.of(team, team.reserves())
+  if target.is_reached(forecast.covered, forecast.total) { return :within_reach }
+  :out_of_reach(forecast)
+}
