@@ -100,17 +100,31 @@ type Turnout {
 
 type Weights = Map<Turnout, Integer>
 
+// A rough measure of processor time, for comparing one job with another.
+pub type Work = F64
+
 // `invited` has the positions of the reserves who are asked to come.
 pub fn Forecast.of(team: Team, invited: [Int]) -> Forecast {
-  // The chance of opening is exact.
-  claim result.covered.value() == covered_cases(team, invited)
-  claim result.total.value() == all_cases(team.people)
-
-  // So is the chance of each shortage.
-  claim result.short.size == team.roles.size
-  claim every role, weight in result.short { weight.value() == short_cases(team, invited, role) }
+  claim result.is_exact(team, invited)
 
   // There's always an answer, given the time and the memory.
+  claim never panics except ["deep recursion"]
+  claim terminates
+
+  Forecast.in_steps(team, invited, _ => {})
+}
+
+// The chance of opening is exact, and so is the chance of each shortage.
+pub spec fn Forecast.is_exact(self, team: Team, invited: [Int]) -> Bool {
+  @covered.value() == covered_cases(team, invited)
+    and @total.value() == all_cases(team.people)
+    and @short.size == team.roles.size
+    and every role, weight in @short { weight.value() == short_cases(team, invited, role) }
+}
+
+// Tells `before_step` of the work that it's about to do, and stops if that fails.
+pub fn Forecast.in_steps<E>(team: Team, invited: [Int], before_step: fn(Work) fails E) -> Forecast {
+  claim if succeeds { result.is_exact(team, invited) }
   claim never panics except ["deep recursion"]
   claim terminates
 
@@ -124,6 +138,7 @@ pub fn Forecast.of(team: Team, invited: [Int]) -> Forecast {
 
     invariant none_is_negative(weights) and have_every_role(team, weights)
 
+    before_step(work_to_weigh(team, invited, at, weights))
     weights = weigh_person(team, invited, at, weights)
     total = total.mul_int(person.attendance.out_of)
   }
@@ -159,9 +174,6 @@ pub fn Forecast.of(team: Team, invited: [Int]) -> Forecast {
 
   Forecast { total, covered, uncovered, short }
 }
-
-// A rough measure of processor time, for comparing one job with another.
-pub type Work = F64
 
 // The weight of the covered turnouts alone. It's usually much less work than a forecast, which has
 // to follow a turnout that can't open to the end, to see what it's short of.

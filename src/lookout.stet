@@ -6,7 +6,8 @@
 // and the bounds take up to about twice as much, so a target is called out of reach in about four
 // forecasts' time at most.
 import big { Integer }
-import ./forecast { Draft, Forecast, Work, all_cases, covered_cases, covered_weight, short_cases }
+import ./forecast { Draft, Forecast, Work, covered_cases, covered_weight }
+import ./hunch { Hunch }
 import ./target { Target }
 import ./team { Team }
 
@@ -20,30 +21,22 @@ pub type Lookout {
   pub readonly target: Target,
   pub readonly outlook: Outlook = :unknown,
   total: Integer,
-  draft: Draft,               // with every reserve invited
+  draft: Draft,  // with every reserve invited
+  hunch: Hunch,
   last_width: Size = 0,       // how many turnouts the last bounds followed
   forecast_work: Work = 0.0,  // the least that the forecast could take
   search_work: Work = 0.0,
 }
   claim @draft.is_for(@team, @team.reserves())
   claim if @outlook is :out_of_reach(forecast) {
-    has_everyone(@team, forecast)
+    forecast.is_exact(@team, @team.reserves())
       and not @target.is_at_most(forecast.covered.value(), forecast.total.value())
   }
   claim every method { @team == old @team and @target == old @target }
 
-pub spec fn has_everyone(team: Team, forecast: Forecast) -> Bool {
-  forecast.covered.value() == covered_cases(team, team.reserves())
-    and forecast.total.value() == all_cases(team.people)
-    and forecast.short.size == team.roles.size
-    and every role, weight in forecast.short {
-      weight.value() == short_cases(team, team.reserves(), role)
-    }
-}
-
 // `total` is the weight of all the team's turnouts.
 pub fn Lookout.new(team: Team, total: Integer, target: Target) -> Lookout {
-  Lookout { team, target, total, draft: Draft.new(team, team.reserves()) }
+  Lookout { team, target, total, draft: Draft.new(team, team.reserves()), hunch: Hunch.new() }
 }
 
 // Weighs the covered turnouts for the search, which may use an easier team than the real one.
@@ -70,7 +63,7 @@ pub fn Lookout.allow(edit self, work: Work) {
   if @outlook is :out_of_reach(_) { fail OutOfReach {} }
 }
 
-// The bounds only decide what's worked out next, so a wrong one couldn't change an answer.
+// The bounds and the hunch only decide what's worked out next, so they can't change an answer.
 fn Lookout.look_further(edit self) {
   proved require @draft.at < @team.people.size
   claim if @outlook is :unknown { @draft.at == old @draft.at + 1 }
@@ -90,7 +83,10 @@ fn Lookout.look_further(edit self) {
   @last_width = width
   @forecast_work = max(@forecast_work, bounds.work)
   is_too_high = not @target.is_reached(bounds.high, @total)
-  if not is_too_high and not @target.is_reached(bounds.low, @total) { return }
+  is_clear = is_too_high
+    or @target.is_reached(bounds.low, @total)
+    or @hunch.follow(@team, @target, bounds.work / 8.0)
+  if not is_clear { return }
 
   @draft = Draft.new(@team, everyone)  // This frees its memory.
   @outlook = if is_too_high { exact_outlook(@team, @target) } else { :within_reach }

@@ -1,7 +1,7 @@
 // Works out the fewest reserves to invite for a target.
 import ./forecast { Forecast, all_cases, covered_cases, more_never_hurts }
 import ./groups { Choice, Group, best_of_size, is_exact, is_unbeaten, no_list_does_better }
-import ./lookout { Lookout, has_everyone }
+import ./lookout { Lookout }
 import ./target { Target }
 import ./team { Team }
 
@@ -52,7 +52,7 @@ pub fn Plan.of(team: Team, without_reserve: Forecast, target: Target) -> Plan {
   proved require is_baseline(team, without_reserve)
   claim (result is :already_met) == reaches(team, [], target)
   claim if result is :invite(steps) { not steps.is_empty() and are_best_steps(team, steps) }
-  claim if result is :out_of_reach(forecast) { has_everyone(team, forecast) }
+  claim if result is :out_of_reach(forecast) { forecast.is_exact(team, team.reserves()) }
 
   // No favor is asked that isn't needed, and no way to reach the target is missed.
   claim if result is :invite(steps) { is_fewest(team, last_of(steps), target) }

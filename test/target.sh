@@ -154,6 +154,17 @@ expect_line 'Invite 3 reserves: Xi, Yo, Zu'
 run 10 exact.txt --target 25% --memory 50
 expect_line 'Invite 2 reserves: Xi, Yo'
 
+# The same goes for four, whose search is long enough to fill the memory with bounds.
+{
+  grep '^role' volunteers.txt
+  seq 14 | sed 's/.*/volunteer V&: 100%, driver, first aider, cook, server, key holder/'
+  grep '^reserve' long-list.txt | sed 's/[0-9]*%/50%/'
+  echo "role nurse: 4"
+  seq 4 | sed 's/.*/reserve N&: 50%, nurse/'
+} > four-nurses.txt
+run 30 four-nurses.txt --target 1/16 --memory 50
+expect_line 'Invite 4 reserves: N1, N2, N3, N4'
+
 # Writes a pool of reserves. It takes their skills, and then each one's chance as a percentage.
 pool() {
   skills=$1
