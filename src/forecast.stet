@@ -257,7 +257,6 @@ pub fn Draft.bounds(self, team: Team, invited: [Int], max_width: Size) -> Bounds
 
   var rough = @narrowed(max_width)
   while rough.at < team.people.size {
-    invariant rough.is_for(team, invited)
     decreases team.people.size - rough.at
 
     if rough.width() > max_width { rough = rough.narrowed(max_width) }

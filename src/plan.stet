@@ -73,8 +73,9 @@ pub fn Plan.of(team: Team, without_reserve: Forecast, target: Target) -> Plan {
     invariant is_exact(team, best)
       and best.reserves == last_of(steps)
       and best.reserves.size <= smaller
+
+    // The table is right so far.
     invariant are_best_steps(team, steps) and steps.size <= smaller
-    invariant lookout.team == team and lookout.target == target
 
     // The best of all the smaller groups falls short, so they all do.
     invariant is_unbeaten(team, best.reserves, smaller) and not reaches(team, best.reserves, target)

@@ -74,7 +74,6 @@ pub fn parse(input: [u8]) -> Team {
 
   if roles.is_empty() { fail Error.no_roles }
   people = listings.map(((line, listing)) => look_up(listing, line, role_at, person_at))
-  prove every person in people { not holds_a_ride(person.name) }
   Team { roles, people: with_rides_first(people) }
 }
 

@@ -54,7 +54,6 @@ proof fn could_come_first(
 
   (next, missed) = (crew + [team.people[at].skills], absent + [at])
   if at < extra {
-    prove [team.people[extra].skills] + next == joined + [team.people[at].skills]
     could_come_first(team, invited, extra, more, at + 1, next, absent)
     could_come_first(team, invited, extra, more, at + 1, crew, missed)
   } else {
@@ -92,6 +91,6 @@ proof fn goes_on_alike(
   } else if can_fill(needs, crew) {
     order_is_ignored(needs, crew, others)
   } else if can_fill(needs, others) {
-    order_is_ignored(needs, others, crew)
+    order_is_ignored(needs, others, crew)  // So either both crews fill the roles, or neither does.
   }
 }

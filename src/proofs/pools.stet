@@ -46,7 +46,6 @@ proof fn passing_over_never_wins(team: Team, group: Choice, best: [Int], size: I
     swap_or_drop_wins(team, group.of, at, better)
     swap_lowers_rank(team, group.of, at, better)
     passing_over_never_wins(team, swapped, best, size)
-    prove not beats(team, rest.of, best)
     ties_are_ordered(team, swapped.of, group.of, best)
   }
 }
@@ -76,8 +75,6 @@ proof fn likelier_gains_more(a: Attendance, b: Attendance, worth: Int, gain_a: I
   require gain_a * a.out_of == worth * a.comes, gain_b * b.out_of == worth * b.comes
   claim if gain_b > 0 and a.lead_over(b) > 0 { gain_a > gain_b }
   claim if a.lead_over(b) == 0 { gain_a == gain_b }
-
-  prove (gain_a - gain_b) * a.out_of * b.out_of == worth * a.lead_over(b)
 }
 
 proof fn first_difference_wins(team: Team, a: [Int], b: [Int], extra: Int) {
@@ -116,12 +113,5 @@ proof fn fewer_outrank_the_higher(team: Team, higher: Int, lower: Int, count: In
   claim rank_among(team, higher, count) + Int(higher < count) <= rank_among(team, lower, count)
   decreases count
 
-  if count > 0 {
-    ranks_are_ordered(team, count - 1, higher, lower)
-    fewer_outrank_the_higher(team, higher, lower, count - 1)
-  }
-}
-
-proof fn ranks_are_ordered(team: Team, a: Int, b: Int, c: Int) {
-  claim if ranks_higher(team, a, b) and ranks_higher(team, b, c) { ranks_higher(team, a, c) }
+  if count > 0 { fewer_outrank_the_higher(team, higher, lower, count - 1) }
 }
