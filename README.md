@@ -167,32 +167,46 @@ skills each, chosen at random, and another team of the same size may take severa
 | 100 | 5 | 3 | 8 | 1 s | 18 MB |
 | 100 | 5 | 4 | 16 | gives up | over 5 GB |
 
-A target's work is under the same memory limit. Each further person in the suggested group takes
-several times as long, and more so on a long list. There's no limit on time. These were measured
-with the 12 volunteers, five roles and ten places of test/target.sh, and reserves with up to three
-skills.
+- **Many roles take much memory, however simple the team.** If each role has one place and its own
+  volunteer at 90%, each further role doubles it. 20 roles take 486 MB, 21 take 1,062 MB, and 22 are
+  refused at the default limit.
+- **A long list of reserves takes time, even with no target,** since each can repeat most of the
+  work. One team of 20 volunteers, with eight roles and 12 places, took 3 s with one reserve, and
+  55 s with 30.
+
+A target's work is under the same memory limit. If the reserves have mixed skills, each further
+person in the suggested group takes several times as long, and more so on a long list. There's no
+limit on time. These were measured with the 12 volunteers, five roles and ten places of
+test/target.sh, and reserves with up to three skills.
 
 | Reserves | Suggested group | Time | Memory |
 |-:|-:|-:|-:|
-| 10 | 4 | 0.2 s | 5 MB |
-| 10 | all 10 | 1.5 s | 12 MB |
-| 10 | out of reach | 0.2 s | 21 MB |
-| 30 | 2 | 0.1 s | 4 MB |
-| 30 | 3 | 0.5 s | 4 MB |
-| 30 | 4 | 3.5 s | 6 MB |
-| 30 | 5 | 16 s | 7 MB |
-| 30 | out of reach | 9 s | 650 MB |
-| 60 | 2 | 0.4 s | 4 MB |
-| 60 | 3 | 4 s | 4 MB |
-| 60 | 4 | 44 s | 5 MB |
+| 10 | 4 | 0.1 s | 4 MB |
+| 10 | all 10 | 0.9 s | 11 MB |
+| 10 | out of reach | 0.1 s | 20 MB |
+| 15 | 8 | 40 s | 20 MB |
+| 30 | 3 | 0.2 s | 3 MB |
+| 30 | 4 | 0.8 s | 5 MB |
+| 30 | 5 | 3 s | 7 MB |
+| 30 | 6 | 14 s | 11 MB |
+| 30 | out of reach | 4.5 s | 650 MB |
+| 60 | 2 | 0.1 s | 3 MB |
+| 60 | 3 | 0.4 s | 3 MB |
+| 60 | 4 | 3 s | 5 MB |
 | 60 | out of reach | gives up | over 2 GB |
-| 100 | 2 | 0.7 s | 4 MB |
-| 100 | 3 | 20 s | 5 MB |
+| 100 | 2 | 0.2 s | 3 MB |
+| 100 | 3 | 1.4 s | 4 MB |
 
 Those shifts mostly close for want of people. If it's for want of one skill, the search can take ten
-or twenty times as long, and it's slower with more volunteers too. A target that's out of reach
-takes about as much as a team in which every reserve is a volunteer, since that's what its shortages
-need.
+or twenty times as long, and it's slower with more volunteers too.
+
+A pool is far quicker: reserves who have the same skills as each other, and neither give nor take a
+ride. Beside those volunteers, finding ten among a pool of 30 took under 0.1 s. The slowest that was
+tried took 2.5 s, where they had all five skills and the target needed all 30.
+
+A target that's out of reach takes about as much time and memory as a team in which every reserve is
+a volunteer, since that's what its shortages need. Beyond the usual report, allow five times as
+long as that team, plus a second. Most that were measured took one to three times as long.
 
 ## What's proved
 The proofs are about working out the answer. Reading the roster and writing the report are only
@@ -223,9 +237,12 @@ For every team, of any size, once its roster has been read:
 - Working all of that out ends with an answer, unless memory or the stack runs out. The matching of
   people to roles is still checked on every call, and is proved to pass.
 
-One step of reading is proved: sorting people so that each ride comes before their passengers keeps
-everyone once, with their own chance, skills and ride. That the sorting ends, and refuses only rides
-that go round in a circle, is only tested.
+For reading:
+- Sorting people so that each ride comes before their passengers keeps everyone once, with their own
+  chance, skills and ride. That the sorting ends, and refuses only rides that go round in a circle,
+  is only tested.
+- Nobody in a roster that's accepted has `rides with` in their name. Which spellings match those
+  words, and that other notes are accepted, is only tested.
 
 For `--confirmed`:
 - Everyone who is named becomes a volunteer at 100%, with the same skills and ride, and nobody else
@@ -258,10 +275,13 @@ proofs rely on those. That reading refuses a roster before it could fail one is 
   the shortages. On drawn rosters of up to six roles and nine people, with their lines in any order,
   every printed line is compared with a plain model's. So is a target's part, for targets at, just
   below and just above a group's chance, and the whole report with drawn confirmations.
+- **Saying whom a confirmed passenger depends on.** On drawn teams, someone who has confirmed has to
+  get a line just if there's a chance that they're absent.
 - **The work that a target adds.** test/target.sh limits the time for lists of 10 to 40 reserves. It
-  checks that a small group is found in 50 MB, and that a target that's out of reach doesn't mean
-  trying every group. Rough bounds decide when to stop searching and weigh everyone together.
-  They're only tested, but a wrong bound could only cost time or memory.
+  checks that a small group is found in 50 MB, and that 21 pools each take ten seconds at most.
+  test/out_of_reach.sh holds 13 teams to the time that's allowed for a target that's out of reach.
+  Rough bounds, a guess at a good group and a count of the work done decide when to stop searching
+  and weigh everyone together. A mistake in those could only cost time or memory.
 - **The work that reserves add.** On five teams with few people to spare, ten reserves may make the
   command at most ten times slower. With many to spare, each reserve repeats most of the work.
 - **The memory limit.** The built program runs at seven limits on teams whose memory goes on the
