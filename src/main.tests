@@ -54,21 +54,14 @@ test "a drawn roster prints the model's answer, to the last figure" (seed: u64) 
   set_time_limit(120s)
   var rng = random.new(seed)
   drawn = Roster.draw(edit rng)
-  input = drawn.text(edit rng)
-  expect_lines("-", input, drawn.answer())
+  expect_model_answer(drawn, [], edit rng)
 }
 
 test "a drawn target prints the model's answer too" (seed: u64) with scenarios {
   set_time_limit(120s)
   var rng = random.new(seed)
   drawn = Roster.draw(edit rng, reserve_thirds: 2)
-  input = drawn.text(edit rng)
-  (part, total) = drawn.draw_target(edit rng)
-  expect_lines(
-    "--target {part}/{total} -",
-    input,
-    drawn.answer() + drawn.target_answer(part, total),
-  )
+  expect_model_answer(drawn, [:target], edit rng)
 }
 
 test "a pool of like reserves gets the answer that trying every group gives" (seed: u64)
@@ -77,28 +70,31 @@ test "a pool of like reserves gets the answer that trying every group gives" (se
   var rng = random.new(seed)
   var drawn = Roster.draw(edit rng, reserve_thirds: 2 + rng.below(2))
   drawn.draw_pool(edit rng)
-  input = drawn.text(edit rng)
-  (part, total) = drawn.draw_target(edit rng)
-  expect_lines(
-    "--target {part}/{total} -",
-    input,
-    drawn.answer() + drawn.target_answer(part, total),
-  )
+  expect_model_answer(drawn, [:target], edit rng)
 }
 
 test "drawn confirmations change the report and the target as they do the model's" (seed: u64)
     with scenarios {
   set_time_limit(120s)
   var rng = random.new(seed)
-  var drawn = Roster.draw(edit rng, reserve_thirds: 1 + rng.below(2))
+  drawn = Roster.draw(edit rng, reserve_thirds: 1 + rng.below(2))
+  expect_model_answer(drawn, [:confirmed, :target], edit rng)
+}
+
+type Option = confirmed | target
+
+// Runs the command on the roster, with drawn values for these options.
+fn expect_model_answer(take drawn: Roster, options: [Option], edit rng: random.Rng) {
   input = drawn.text(edit rng)
-  options = drawn.draw_confirmations(edit rng)
-  (part, total) = drawn.draw_target(edit rng)
-  expect_lines(
-    "{options} --target {part}/{total} -",
-    input,
-    drawn.answer() + drawn.target_answer(part, total),
-  )
+  var command_line = "", target_lines = List<Text>()
+  if options.has(:confirmed) { command_line.add(drawn.draw_confirmations(edit rng)) }
+  if options.has(:target) {
+    (part, total) = drawn.draw_target(edit rng)
+    command_line.add("--target {part}/{total}")
+    target_lines = drawn.target_answer(part, total)
+  }
+
+  expect_lines("{command_line} -", input, drawn.answer() + target_lines)
 }
 
 // Compares what's printed, apart from blank lines and the widths of columns.
@@ -197,9 +193,7 @@ test "the example prints what README.md shows" with scenarios {
     Jo              9.67%             82.64%  exactly 8263917/10000000
 
     """
-  with_tool(() => {
-    expect run_command("--memory 50 -", input: saturday) == CommandResult { stdout }
-  })
+  expect_report("--memory 50", saturday, stdout)
 }
 
 test "a roster that's cut short shows how few people were read" with scenarios {
@@ -225,9 +219,7 @@ test "a roster that's cut short shows how few people were read" with scenarios {
     The roster lists no reserves.
 
     """
-  with_tool(() => {
-    expect run_command("-", input: input) == CommandResult { stdout }
-  })
+  expect_report("", input, stdout)
 }
 
 test "every role is shown, and a skill counts once whatever the chance or ride" with scenarios {
@@ -258,9 +250,7 @@ test "every role is shown, and a skill counts once whatever the chance or ride" 
     No single reserve would raise the chance of opening.
 
     """
-  with_tool(() => {
-    expect run_command("-", input: input) == CommandResult { stdout }
-  })
+  expect_report("", input, stdout)
 }
 
 test "each person whose ride depends on a reserve is told which" with scenarios {
@@ -293,9 +283,7 @@ test "each person whose ride depends on a reserve is told which" with scenarios 
     No single reserve would raise the chance of opening.
 
     """
-  with_tool(() => {
-    expect run_command("-", input: input) == CommandResult { stdout }
-  })
+  expect_report("", input, stdout)
 }
 
 test "joined files are read as one roster" with scenarios {
@@ -318,9 +306,7 @@ test "joined files are read as one roster" with scenarios {
     The roster lists no reserves.
 
     """
-  with_tool(() => {
-    expect run_command("-", input: input) == CommandResult { stdout }
-  })
+  expect_report("", input, stdout)
 }
 
 // Checks that a target adds a blank line and this text to the report that's printed without one.
