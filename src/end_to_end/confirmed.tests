@@ -306,6 +306,36 @@ test "there's nobody to ring once the whole car has confirmed" {
   expect_report("--confirmed Bo --confirmed Cy --confirmed 'ann (van)'", three_cars, stdout)
 }
 
+test "a passenger at 100% is certain to come once their ride has confirmed" {
+  input = """
+    role driver: 1
+    role cook: 1
+    volunteer Ann: 60%, driver
+    volunteer Bo: 100%, cook, rides with Ann
+    reserve Cy: 90%, cook
+    """
+  stdout = """
+    Team as read: 2 volunteers and 1 reserve, including 1 passenger
+    Confirmed: Ann
+
+    Skill   Places  Volunteers  Reserves
+    driver       1           1         0
+    cook         1           1         1
+
+    Chance of opening      100.00%  exactly 1
+    Chance of not opening    0.00%  exactly 0
+
+    No skill can run short.
+
+    No single reserve would raise the chance of opening.
+
+    Target: 100.00%, exactly 1
+    Already met, with no reserve.
+
+    """
+  expect_report("--confirmed Ann --target 100%", input, stdout)
+}
+
 // Names
 
 test "a mistyped name exits with 2, and prints no report" {

@@ -149,14 +149,76 @@ test "joined files are read as one roster" {
   expect_report("", input, stdout)
 }
 
+// Rounding
+
+test "only a sure thing is shown as 0.00% or 100.00%" {
+  input = """
+    role cook: 1
+    volunteer Ann: 99.9%, cook
+    volunteer Bo: 99%, cook
+    reserve Cy: 50%, cook
+    """
+  stdout = """
+    Team as read: 2 volunteers and 1 reserve, including 0 passengers
+
+    Skill  Places  Volunteers  Reserves
+    cook        1           2         1
+
+    Chance of opening      >99.99%  exactly 99999/100000
+    Chance of not opening   <0.01%  exactly 1/100000
+
+    Skill in short supply  Chance  Share of closures
+    cook                   <0.01%            100.00%
+    (Short means that one more person with the skill would fill another place.
+    Several skills can be short at once.)
+
+    Best reserve to invite: Cy
+
+    If you invite    Gain  Chance of opening
+    Cy             <0.01%            >99.99%  exactly 199999/200000
+
+    """
+  expect_report("", input, stdout)
+}
+
+test "halves round to even, so the two chances still total 100%" {
+  input = """
+    role cook: 1
+    volunteer Ann: 1/32, cook
+    """
+  stdout = """
+    Team as read: 1 volunteer and 0 reserves, including 0 passengers
+
+    Skill  Places  Volunteers  Reserves
+    cook        1           1         0
+
+    Chance of opening       3.12%  exactly 1/32
+    Chance of not opening  96.88%  exactly 31/32
+
+    Skill in short supply  Chance  Share of closures
+    cook                   96.88%            100.00%
+    (Short means that one more person with the skill would fill another place.
+    Several skills can be short at once.)
+
+    The roster lists no reserves.
+
+    """
+  expect_report("", input, stdout)
+}
+
 // Mistakes in the roster
 
-test "a mistake in the roster exits with 1, and prints no answer" {
+// Checks that the command exits with 1 and this message, and prints no report.
+fn expect_mistake(input: Str, message: Str) {
   with_tool(() => {
-    stderr = "covered: line 2: no volunteer or reserve is called 'Al'\n"
-    expect run_command("-", input: "role cook: 1\nvolunteer Bo: 5%, rides with Al")
-      == CommandResult { exit_code: 1, stderr }
+    expect run_command("-", input: input)
+      == CommandResult { exit_code: 1, stderr: "covered: {message}\n" }
   })
+}
+
+test "a mistake in the roster exits with 1, and prints no answer" {
+  input = "role cook: 1\nvolunteer Bo: 5%, rides with Al"
+  expect_mistake(input, "line 2: no volunteer or reserve is called 'Al'")
 }
 
 test "a ride that's written before the colon is refused" {
@@ -164,9 +226,24 @@ test "a ride that's written before the colon is refused" {
     (3, "volunteer Ann: 50%\nvolunteer Bo (rides with Ann): 90%, cook\n"),
     (2, "reserve Bo RIDES  With Ann: 90%, cook\nvolunteer Ann: 50%\n"),
   )
-  stderr = "covered: line {line}: a ride goes after the chance, as in 'Bo: 90%, rides with Ann'\n"
-  with_tool(() => {
-    expect run_command("-", input: "role cook: 1\n{people}")
-      == CommandResult { exit_code: 1, stderr }
-  })
+  message = "line {line}: a ride goes after the chance, as in 'Bo: 90%, rides with Ann'"
+  expect_mistake("role cook: 1\n{people}", message)
+}
+
+test "rides that go round in a circle are refused" {
+  input = """
+    role cook: 1
+    volunteer Ann: 90%, cook, rides with Bo
+    volunteer Bo: 80%, rides with Ann
+    """
+  expect_mistake(input, "line 2: the rides that this person depends on go round in a circle")
+}
+
+test "someone who is listed again in other capitals, spaces and punctuation is refused" {
+  input = """
+    role cook: 2
+    volunteer Pat O'Neil: 90%, cook
+    reserve PAT  O’NEIL: 80%, cook
+    """
+  expect_mistake(input, "line 3: 'PAT O’NEIL' is listed twice")
 }

@@ -1,6 +1,6 @@
 // What --target adds to the report.
 import server/scenarios { CommandResult, run_command }
-import /src/main { saturday, with_tool }
+import /src/main { expect_report, saturday, with_tool }
 
 with scenarios
 
@@ -69,6 +69,135 @@ test "a size that's no better than nobody is left out, and a tie goes by the ros
 
     """
   expect_added("--memory 50 --target 1/2", input, added)
+}
+
+test "equal chances tie by the roster, however they're written and whoever has a ride" {
+  input = """
+    role cook: 1
+    reserve Di: 1/2, cook, rides with Ann
+    reserve Bo: 50%, cook
+    reserve Cy: 2/4, cook
+    volunteer Ann: 100%
+    """
+  stdout = """
+    Team as read: 1 volunteer and 3 reserves, including 1 passenger
+
+    Skill  Places  Volunteers  Reserves
+    cook        1           0         3
+
+    Chance of opening        0.00%  exactly 0
+    Chance of not opening  100.00%  exactly 1
+
+    Skill in short supply   Chance  Share of closures
+    cook                   100.00%            100.00%
+    (Short means that one more person with the skill would fill another place.
+    Several skills can be short at once.)
+
+    Best reserve to invite: Di
+
+    If you invite    Gain  Chance of opening
+    Di             50.00%             50.00%  exactly 1/2
+    Bo             50.00%             50.00%  exactly 1/2
+    Cy             50.00%             50.00%  exactly 1/2
+
+    Target: 75.00%, exactly 3/4
+    Invite 2 reserves: Di, Bo
+
+    Best group    Gain  Chance of opening
+    Di          50.00%             50.00%  exactly 1/2
+    Di, Bo      75.00%             75.00%  exactly 3/4
+
+    """
+  expect_report("--target 75%", input, stdout)
+}
+
+test "each size has its own best group, where rides count for more than a chance" {
+  input = """
+    role cook: 2
+    volunteer Ann: 50%, cook
+    volunteer Bo: 100%, cook, rides with Ed
+    reserve Cy: 90%, cook
+    reserve Di: 60%, cook
+    reserve Ed: 50%, cook
+    reserve Flo: 3/5, cook
+    reserve Gil: 95%, cook, rides with Ann
+    """
+  stdout = """
+    Team as read: 2 volunteers and 5 reserves, including 2 passengers
+
+    Skill  Places  Volunteers  Reserves
+    cook        2           2         5
+
+    Bo can only come if Ed is invited.
+
+    Chance of opening        0.00%  exactly 0
+    Chance of not opening  100.00%  exactly 1
+
+    Skill in short supply   Chance  Share of closures
+    cook                   100.00%            100.00%
+    (Short means that one more person with the skill would fill another place.
+    Several skills can be short at once.)
+
+    Best reserve to invite: Ed
+
+    If you invite    Gain  Chance of opening
+    Ed             50.00%             50.00%  exactly 1/2
+    Gil            47.50%             47.50%  exactly 19/40
+    Cy             45.00%             45.00%  exactly 9/20
+    Di             30.00%             30.00%  exactly 3/10
+    Flo            30.00%             30.00%  exactly 3/10
+
+    Target: 90.00%, exactly 9/10
+    Invite 4 reserves: Cy, Di, Ed, Flo
+
+    Best group         Gain  Chance of opening
+    Ed               50.00%             50.00%  exactly 1/2
+    Cy, Di           75.00%             75.00%  exactly 3/4
+    Cy, Di, Flo      88.80%             88.80%  exactly 111/125
+    Cy, Di, Ed, Flo  94.40%             94.40%  exactly 118/125
+
+    """
+  expect_report("--target 90%", input, stdout)
+}
+
+test "a reserve with no skills is invited to bring one who is needed" {
+  input = """
+    role cook: 1
+    role nurse: 2
+    volunteer Ann: 100%, cook
+    reserve Bo: 90%, cook
+    reserve Cy: 50%, nurse, rides with Di
+    reserve Di: 80%
+    reserve Ed: 70%, cook
+    reserve Flo: 50%, nurse
+    """
+  stdout = """
+    Team as read: 1 volunteer and 5 reserves, including 1 passenger
+
+    Skill  Places  Volunteers  Reserves
+    cook        1           1         2
+    nurse       2           0         2
+
+    Cy can only come if Di is invited.
+
+    Chance of opening        0.00%  exactly 0
+    Chance of not opening  100.00%  exactly 1
+
+    Skill in short supply   Chance  Share of closures
+    nurse                  100.00%            100.00%
+    (Short means that one more person with the skill would fill another place.
+    Several skills can be short at once.)
+
+    No single reserve would raise the chance of opening.
+
+    Target: 20.00%, exactly 1/5
+    Invite 3 reserves: Cy, Di, Flo
+
+    Best group     Gain  Chance of opening
+    Cy, Di, Flo  20.00%             20.00%  exactly 1/5
+
+    """
+  expect_report("--target 1/5", input, stdout)
 }
 
 // Already met, or out of reach
