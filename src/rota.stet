@@ -70,7 +70,7 @@ pub spec fn is_valid(needs: [Int], crew: [Skills], rota: [Int?]) -> Bool {
 }
 
 // Some of the roles, with a flag for each.
-pub spec data Group { flags: List<Bool> }
+pub spec data RoleSet { flags: List<Bool> }
 
 pub spec fn is_in(flags: [Bool], role: Int) -> Bool { 0 <= role < flags.size and flags[role] }
 
@@ -96,8 +96,8 @@ pub spec fn is_jammed(needs: [Int], crew: [Skills], rota: [Int?], flags: [Bool])
 
 // Nobody who is left over could be given a place, since all of their skills are for jammed roles.
 pub spec fn is_fullest(needs: [Int], crew: [Skills], rota: [Int?]) -> Bool {
-  any group: Group {
-    is_jammed(needs, crew, rota, group.flags) and shuts_out(crew, rota, group.flags, crew.size)
+  any roles: RoleSet {
+    is_jammed(needs, crew, rota, roles.flags) and shuts_out(crew, rota, roles.flags, crew.size)
   }
 }
 
@@ -109,14 +109,21 @@ pub spec fn shuts_out(crew: [Skills], rota: [Int?], flags: [Bool], end: Int) -> 
 
 pub spec fn places_filled(rota: [Int?]) -> Int { rota.count(taken => taken is not none) }
 
-pub spec data Plan { rota: List<Int?> }
+// Another way to give the same crew their places.
+pub spec data Reshuffle { rota: List<Int?> }
 
-// The plan fills as many places as the rota, and has one free in this role.
-pub spec fn makes_room(needs: [Int], crew: [Skills], rota: [Int?], plan: Plan, role: Int) -> Bool {
-  is_valid(needs, crew, plan.rota)
-    and places_filled(plan.rota) == places_filled(rota)
+// The reshuffle fills as many places as the rota, and has one free in this role.
+pub spec fn makes_room(
+  needs: [Int],
+  crew: [Skills],
+  rota: [Int?],
+  reshuffle: Reshuffle,
+  role: Int,
+) -> Bool {
+  is_valid(needs, crew, reshuffle.rota)
+    and places_filled(reshuffle.rota) == places_filled(rota)
     and 0 <= role < needs.size
-    and heads(plan.rota, role) < needs[role]
+    and heads(reshuffle.rota, role) < needs[role]
 }
 
 // Room can be made in each flagged role. The others are full, and everyone who could help with a
@@ -126,7 +133,7 @@ pub spec fn are_short_roles(needs: [Int], crew: [Skills], rota: [Int?], flags: [
     and rota.size == crew.size
     and (every role, need in needs {
       if flags[role] {
-        any plan: Plan { makes_room(needs, crew, rota, plan, role) }
+        any reshuffle: Reshuffle { makes_room(needs, crew, rota, reshuffle, role) }
       } else {
         heads(rota, role) >= need
       }
@@ -146,7 +153,7 @@ pub fn fullest_rota(needs: [Int], crew: [Skills]) -> Rota {
 
   var rota: Rota = List.filled(crew.size, none)
   var tried = List.filled(needs.size, false)
-  spec var jam = Group { flags: tried }
+  spec var jam = RoleSet { flags: tried }
   for person in 0..crew.size {
     invariant every later in person..crew.size { rota[later] is none }
 
@@ -239,10 +246,10 @@ pub fn short_roles(needs: [Int], crew: [Skills], rota: [Int?]) -> List<Bool> {
 
   var is_short = List.filled_by(needs.size, role => head_count(rota, role) < needs[role])
   var has_spread = true
-  spec var plans = range_list(0, needs.size).map(_ => Plan { rota })
+  spec var reshuffles = range_list(0, needs.size).map(_ => Reshuffle { rota })
   while has_spread {
-    // Each role that's marked so far has a plan that makes room in it.
-    invariant are_explained(needs, crew, rota, is_short, plans)
+    // Each role that's marked so far has a reshuffle that makes room in it.
+    invariant are_explained(needs, crew, rota, is_short, reshuffles)
     invariant if not has_spread {
       every person, taken in rota { stays_put(crew[person], taken, is_short) }
     }
@@ -256,7 +263,7 @@ pub fn short_roles(needs: [Int], crew: [Skills], rota: [Int?]) -> List<Bool> {
       }
 
       if taken is some(role) and not is_short[role] and crew[person].any(skill => is_short[skill]) {
-        spec plans = with_move(needs, crew, rota, is_short, plans, person, role)
+        spec reshuffles = with_move(needs, crew, rota, is_short, reshuffles, person, role)
         is_short[role] = true
         has_spread = true
       }

@@ -5,9 +5,9 @@
 // same, so that they can be weighed together.
 import ./rota { Skills, can_fill, fullest_rota, head_count, one_less, short_roles }
 import ./rota {
-  Places, Plan, are_roles, are_short_roles, fills_all_but, heads, is_in, is_placed_in, is_valid,
-  is_well_formed, lacks, lacks_only_what_it_needs, leaves_a_place, makes_room, order_is_ignored,
-  places_filled, stand_ins, stand_ins_finish, takes_a_person_for_each_place,
+  Places, Reshuffle, are_roles, are_short_roles, fills_all_but, heads, is_in, is_placed_in,
+  is_valid, is_well_formed, lacks, lacks_only_what_it_needs, leaves_a_place, makes_room,
+  order_is_ignored, places_filled, stand_ins, stand_ins_finish, takes_a_person_for_each_place,
 }
 
 part proofs/shortfall

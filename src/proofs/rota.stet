@@ -82,11 +82,11 @@ proof fn can_take_a_role(needs: [Int], crew: [Skills], at: Int, role: Int) {
   }
 }
 
-spec fn joined(group: Group, flags: [Bool]) -> Group {
+spec fn joined(roles: RoleSet, flags: [Bool]) -> RoleSet {
   claim result.flags.size == flags.size
-  claim every role, flag in flags { result.flags[role] == (flag or is_in(group.flags, role)) }
+  claim every role, flag in flags { result.flags[role] == (flag or is_in(roles.flags, role)) }
 
-  Group { flags: range_list(0, flags.size).map(role => flags[role] or is_in(group.flags, role)) }
+  RoleSet { flags: range_list(0, flags.size).map(role => flags[role] or is_in(roles.flags, role)) }
 }
 
 spec fn has_grown(before: [Bool], after: [Bool]) -> Bool {
@@ -176,8 +176,8 @@ spec fn avoids_jams(needs: [Int], crew: [Skills], before: [Int?], after: [Int?])
 }
 
 spec fn is_in_no_jam(needs: [Int], crew: [Skills], rota: [Int?], role: Int) -> Bool {
-  every group: Group {
-    if is_jammed(needs, crew, rota, group.flags) { not is_in(group.flags, role) }
+  every roles: RoleSet {
+    if is_jammed(needs, crew, rota, roles.flags) { not is_in(roles.flags, role) }
   }
 }
 
@@ -187,19 +187,19 @@ spec fn stays_put(skills: [Int], taken: Int?, is_short: [Bool]) -> Bool {
     or every skill in skills { not is_in(is_short, skill) }
 }
 
-// Each role that isn't full is marked. Each that's marked has a plan which makes room in it, and
-// only moves people who are in marked roles.
+// Each role that isn't full is marked. Each that's marked has a reshuffle which makes room in it,
+// and only moves people who are in marked roles.
 spec fn are_explained(
   needs: [Int],
   crew: [Skills],
   rota: [Int?],
   is_short: [Bool],
-  plans: [Plan],
+  reshuffles: [Reshuffle],
 ) -> Bool {
-  is_short.size == needs.size and plans.size == needs.size and every role, need in needs {
+  is_short.size == needs.size and reshuffles.size == needs.size and every role, need in needs {
     if is_short[role] {
-      makes_room(needs, crew, rota, plans[role], role)
-        and moves_only(is_short, rota, plans[role].rota)
+      makes_room(needs, crew, rota, reshuffles[role], role)
+        and moves_only(is_short, rota, reshuffles[role].rota)
         and is_in_no_jam(needs, crew, rota, role)
     } else {
       heads(rota, role) >= need
@@ -212,24 +212,26 @@ spec fn moves_only(flags: [Bool], before: [Int?], after: [Int?]) -> Bool {
     and every person, taken in before { is_placed_in(flags, taken) or after[person] == taken }
 }
 
-// Adds a plan for the person's role: make room in a short role that they can do, and move them
-// there.
+// Adds a reshuffle for the person's role: make room in a short role that they can do, and move
+// them there.
 spec fn with_move(
   needs: [Int],
   crew: [Skills],
   rota: [Int?],
   is_short: [Bool],
-  plans: [Plan],
+  reshuffles: [Reshuffle],
   person: Int,
   role: Int,
-) -> [Plan] {
-  require is_valid(needs, crew, rota), are_explained(needs, crew, rota, is_short, plans)
+) -> [Reshuffle] {
+  require is_valid(needs, crew, rota), are_explained(needs, crew, rota, is_short, reshuffles)
   require 0 <= person < crew.size, rota[person] == role, 0 <= role < needs.size, not is_short[role]
   require any skill in crew[person] { is_in(is_short, skill) }
   claim are_explained(needs, crew, rota, is_short.with_item_at(role, true), result)
 
-  skill = crew[person].first_where(each => is_in(is_short, each)) else return plans
-  plans.with_item_at(role, Plan { rota: plans[skill].rota.with_item_at(person, skill) })
+  skill = crew[person].first_where(each => is_in(is_short, each)) else return reshuffles
+  reshuffles.with_item_at(role, Reshuffle {
+    rota: reshuffles[skill].rota.with_item_at(person, skill),
+  })
 }
 
 // A rota with room in one role fills fewer places than there are.

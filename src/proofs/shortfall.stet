@@ -196,11 +196,11 @@ proof fn too_few_helpers(
 
   places_every_helper(needs, crew, rota, is_short, less)
   prove every role in 0..needs.size {
-    every plan: Plan {
-      if makes_room(needs, crew, rota, plan, role) { places_filled(rota) < needs.sum() }
+    every reshuffle: Reshuffle {
+      if makes_room(needs, crew, rota, reshuffle, role) { places_filled(rota) < needs.sum() }
     }
   } by {
-    leaves_a_place(needs, crew, plan.rota, role)
+    leaves_a_place(needs, crew, reshuffle.rota, role)
   }
 }
 
@@ -239,25 +239,26 @@ proof fn fill_the_same(
   claim can_fill(needs, crew + late.crew) == can_fill(other_needs, others + late.crew)
 }
 
-// A newcomer takes the place that the plan frees. Without them, the helpers are too few for that.
+// A newcomer takes the place that the reshuffle frees. Without them, the helpers are too few for
+// that.
 proof fn room_means_short(
   needs: [Int],
   crew: [Skills],
   less: [Int],
   helpers: [Skills],
-  plan: Plan,
+  reshuffle: Reshuffle,
   role: Int,
 ) {
-  require is_well_formed(needs, crew), is_valid(needs, crew, plan.rota)
-  require 0 <= role < needs.size, heads(plan.rota, role) < needs[role]
+  require is_well_formed(needs, crew), is_valid(needs, crew, reshuffle.rota)
+  require 0 <= role < needs.size, heads(reshuffle.rota, role) < needs[role]
   require are_alike(less, helpers, needs, crew), less.size == needs.size
-  require needs.sum() - less.sum() + helpers.size <= places_filled(plan.rota)
+  require needs.sum() - less.sum() + helpers.size <= places_filled(reshuffle.rota)
   claim lacks(needs, crew, role)
 
-  empty = Places { count: needs.sum() - places_filled(plan.rota) - 1 }
+  empty = Places { count: needs.sum() - places_filled(reshuffle.rota) - 1 }
   extra = stand_ins(needs.size, empty.count)
-  leaves_a_place(needs, crew, plan.rota, role)
-  stand_ins_finish(needs, crew + [[role]], plan.rota + [role], empty.count)
+  leaves_a_place(needs, crew, reshuffle.rota, role)
+  stand_ins_finish(needs, crew + [[role]], reshuffle.rota + [role], empty.count)
   fill_the_same(less, helpers, needs, crew, Latecomers { crew: extra })
   if can_fill(less, helpers + extra) { takes_a_person_for_each_place(less, helpers + extra) }
   prove not fills_all_but(needs, crew, empty.count)
@@ -282,10 +283,10 @@ proof fn keeps_the_short_roles(
   prove every role, need in less { (need > 0) == lacks(less, helpers, role) } by {
     lack_the_same(less, helpers, needs, crew, [], role)
     if need <= 0 { lacks_only_what_it_needs(less, helpers, role) }
-    prove every plan: Plan {
-      if makes_room(needs, crew, rota, plan, role) { lacks(needs, crew, role) }
+    prove every reshuffle: Reshuffle {
+      if makes_room(needs, crew, rota, reshuffle, role) { lacks(needs, crew, role) }
     } by {
-      room_means_short(needs, crew, less, helpers, plan, role)
+      room_means_short(needs, crew, less, helpers, reshuffle, role)
     }
   }
 }
@@ -297,7 +298,7 @@ proof fn starts_short(needs: [Int]) {
 
   prove every role, need in needs { (need > 0) == lacks(needs, [], role) } by {
     if need > 0 {
-      room_means_short(needs, [], needs, [], Plan { rota: [] }, role)
+      room_means_short(needs, [], needs, [], Reshuffle { rota: [] }, role)
     } else {
       lacks_only_what_it_needs(needs, [], role)
     }
