@@ -62,7 +62,7 @@ fn rides_to_ring(team: Team) -> Text {
 }
 
 fn may_stay_away(person: Person) -> Bool {
-  person.is_reserve or person.attendance.comes < person.attendance.out_of
+  person.is_reserve or person.attendance.part < person.attendance.whole
 }
 
 // Pairs each person with the first who counts among their ride, their ride's ride and so on, if any

@@ -1,5 +1,39 @@
-// Writes the chance `part / whole` for people to read.
+// Reads, compares and writes exact chances.
 import big { Integer }
+import ./names
+import ./roster_line
+
+// The chance `part / whole`, as the coordinator gave it, for a person or for a target.
+pub data Chance { part: Int, whole: Int } where 0 <= part <= whole and whole > 0
+
+pub Chance is Shown {
+  fn text(self) -> Text { "{@part}/{@whole}" }
+}
+
+// On the command line, it's written as it is in the roster.
+pub Chance is FromText {
+  misfit = "must be a chance from 0% to 100%, such as 90%, 87.5% or 2/3"
+
+  fn read(text: Str) -> Chance? {
+    roster_line.parse_chance(names.single_spaced(text)) catch _ { return none }
+  }
+}
+
+// Is above zero if this is the higher chance, and zero if they're equal.
+pub fn Chance.lead_over(self, other: Chance) -> i128 {
+  i128(@part) * other.whole - i128(other.part) * @whole
+}
+
+pub spec fn Chance.is_at_most(self, part: Int, whole: Int) -> Bool {
+  @part * whole <= part * @whole
+}
+
+// Whether the chance `covered / total` is at least this one.
+pub fn Chance.is_reached(self, covered: Integer, total: Integer) -> Bool {
+  claim result == @is_at_most(covered.value(), total.value())
+
+  covered.mul_int(@whole).compare(total.mul_int(@part)) >= 0
+}
 
 // Rounds to two places, but never to 0% or 100% unless the chance is exactly that. Halves round to
 // even, so that a chance and its opposite still add up to 100%.

@@ -22,3 +22,16 @@ test "opposite chances add up to 100% even when both are rounded" {
     expect both.sum(digits => digits.to_int() else panic("it isn't a number")) == 10_000
   }
 }
+
+test "a target is written like a chance in the roster" {
+  expect Chance.read("0%") == Chance { part: 0, whole: 100 }
+  expect Chance.read("87.5%") == Chance { part: 875, whole: 1000 }
+  expect Chance.read(each("2/3", " 2 /\u{a0}3 ")) == Chance { part: 2, whole: 3 }
+  expect Chance.read(each("", "90", "0.9", "100.01%", "-1%", "4/3", "0/0", "90%, cook")) is none
+}
+
+test "equal is enough, and the smallest shortfall isn't" {
+  (two, three) = (Integer.from_int(2), Integer.from_int(3))
+  expect Chance { part: 4, whole: 6 }.is_reached(two, three)
+  expect not Chance { part: 666_666_666_666_666_667, whole: 10.pow(18) }.is_reached(two, three)
+}

@@ -1,8 +1,9 @@
 // Marks the people who have said that they're definitely coming.
 import system
+import ./chance { Chance }
 import ./forecast { all_cases, covered_cases, is_as_sure, surer_never_hurts }
 import ./names
-import ./team { Attendance, Person, Team }
+import ./team { Person, Team }
 
 pub data UnknownName { name: Text }
 
@@ -11,8 +12,8 @@ spec fn is_called(person: Person, name: Str) -> Bool { names.key(person.name) ==
 // They're a volunteer who is sure to come if any ride of theirs does, and are otherwise the same.
 spec fn is_confirmed(was: Person, now: Person) -> Bool {
   not now.is_reserve
-    and now.attendance.comes == now.attendance.out_of
-    and now.attendance.out_of == was.attendance.out_of
+    and now.attendance.part == now.attendance.whole
+    and now.attendance.whole == was.attendance.whole
     and now.has_confirmed()
     and (now.confirmation is :by_reserve) == was.is_reserve
     and (now.name, now.line, now.skills, now.ride) == (was.name, was.line, was.skills, was.ride)
@@ -60,11 +61,11 @@ fn is_garbled(name: Str) -> Bool { system.raw_name_bytes(name).utf8() is none }
 
 // They keep their ride, since a passenger is absent whenever their ride is.
 fn confirmed(person: Person) -> Person {
-  out_of = person.attendance.out_of
+  whole = person.attendance.whole
   Person {
     ..person,
     is_reserve: false,
-    attendance: Attendance { comes: out_of, out_of },
+    attendance: Chance { part: whole, whole },
     confirmation: if person.is_reserve { :by_reserve } else { :by_volunteer },
   }
 }

@@ -17,12 +17,12 @@ part proofs/any_skill
 part proofs/surer_people
 part proofs/lone_reserve
 
-// Each person has `out_of` equally likely cases, so the team has their product.
+// The `whole` of a person's chance counts their equally likely cases. The team has their product.
 pub spec fn all_cases(people: [Person]) -> Int {
   claim result > 0
 
   person = people.last() else return 1
-  all_cases(people[..people.size - 1]) * person.attendance.out_of
+  all_cases(people[..people.size - 1]) * person.attendance.whole
 }
 
 // In how many of those cases the shift opens.
@@ -63,17 +63,13 @@ spec fn cases_from(
   comes = cases_present(person, invited.has(at), absent)
   if_present = cases_from(people, invited, outcome, at + 1, needs, crew + [person.skills], absent)
   if_absent = cases_from(people, invited, outcome, at + 1, needs, crew, absent + [at])
-  comes * if_present + (person.attendance.out_of - comes) * if_absent
+  comes * if_present + (person.attendance.whole - comes) * if_absent
 }
 
 // Passengers are absent whenever their ride is, and so is a reserve who isn't invited.
 spec fn cases_present(person: Person, is_invited: Bool, absent: [Int]) -> Int {
   has_a_way_there = person.ride is none or (person.ride is some(ride) and not absent.has(ride))
-  if has_a_way_there and (is_invited or not person.is_reserve) {
-    person.attendance.comes
-  } else {
-    0
-  }
+  if has_a_way_there and (is_invited or not person.is_reserve) { person.attendance.part } else { 0 }
 }
 
 // Each chance is a weight, to be divided by `total`.
@@ -140,7 +136,7 @@ pub fn Forecast.in_steps<E>(team: Team, invited: [Int], before_step: fn(Work) fa
 
     before_step(work_to_weigh(team, invited, at, weights))
     weights = weigh_person(team, invited, at, weights)
-    total = total.mul_int(person.attendance.out_of)
+    total = total.mul_int(person.attendance.whole)
   }
 
   spec end = team.people.size
@@ -235,7 +231,7 @@ pub fn Draft.advance(edit self, team: Team, invited: [Int]) {
 
   @work += work_to_weigh(team, invited, @at, @weights)
   @weights = weigh_person(team, invited, @at, @weights)
-  @unfollowed = @unfollowed.mul_int(team.people[@at].attendance.out_of)
+  @unfollowed = @unfollowed.mul_int(team.people[@at].attendance.whole)
   if is_expected(team.people, invited, @at) { @still_to_come -= 1 }
   @at += 1
   drop_hopeless(team, invited, @at, @still_to_come, edit @weights)
@@ -361,7 +357,7 @@ fn weigh_person(team: Team, invited: [Int], at: Int, weights: Weights) -> Weight
   require 0 <= at < team.people.size
   proved require have_every_role(team, weights)
   claim have_every_role(team, result)
-  claim total_weight(result) == total_weight(weights) * team.people[at].attendance.out_of
+  claim total_weight(result) == total_weight(weights) * team.people[at].attendance.whole
   claim every outcome: Outcome {
     outcome_weight(team.people, invited, outcome, at + 1, result)
       == outcome_weight(team.people, invited, outcome, at, weights)
@@ -372,7 +368,7 @@ fn weigh_person(team: Team, invited: [Int], at: Int, weights: Weights) -> Weight
   var next = Weights()
   for turnout, weight in weights {
     invariant total_weight(next)
-      == (total_weight(weights) - weight_of(_rest.entry_list())) * team.people[at].attendance.out_of
+      == (total_weight(weights) - weight_of(_rest.entry_list())) * team.people[at].attendance.whole
     invariant every outcome: Outcome {
       outcome_weight(team.people, invited, outcome, at + 1, next)
           + outcome_weight_of(team.people, invited, outcome, at, _rest.entry_list())
@@ -400,7 +396,7 @@ fn split(
   proved require turnout.shortfall.needs.size == team.roles.size and have_every_role(team, next)
   claim have_every_role(team, next)
   claim total_weight(next)
-    == total_weight(old next) + weight.value() * team.people[at].attendance.out_of
+    == total_weight(old next) + weight.value() * team.people[at].attendance.whole
   claim every outcome: Outcome {
     outcome_weight(team.people, invited, outcome, at + 1, next)
       == outcome_weight(team.people, invited, outcome, at + 1, old next)
@@ -413,7 +409,7 @@ fn split(
 
   person = team.people[at]
   comes = ways_to_come(person, invited.has(at), turnout.absent_rides)
-  stays_away = person.attendance.out_of - comes
+  stays_away = person.attendance.whole - comes
   if comes > 0 {
     present = Turnout {
       shortfall: turnout.shortfall.joined_by(person.skills),
@@ -454,13 +450,13 @@ fn still_missed(people: [Person], from: Int, absent: [Int]) -> List<Int> {
   absent.filter(ride => any later in from..people.size { people[later].ride == ride })
 }
 
-// In how many of their `out_of` equally likely cases the person comes.
+// In how many of their equally likely cases the person comes.
 fn ways_to_come(person: Person, is_invited: Bool, absent_rides: [Int]) -> Int {
   claim result == cases_present(person, is_invited, absent_rides)
 
   if person.is_reserve and not is_invited { return 0 }
   if person.ride is some(ride) and absent_rides.has(ride) { return 0 }
-  person.attendance.comes
+  person.attendance.part
 }
 
 fn add_weight(edit weights: Weights, turnout: Turnout, weight: Integer) {

@@ -1,12 +1,13 @@
 // Finds the best reserves to invite together, by weighing each group of them that could be the
 // best.
 import big { Integer }
+import ./chance { Chance }
 import ./forecast {
   covered_cases, gains_in_proportion, is_lone_reserve, more_never_hurts, skills_only_hinder,
   worth_of,
 }
 import ./lookout { Lookout }
-import ./team { Attendance, Team, ignores_skills, is_reserve }
+import ./team { Team, ignores_skills, is_reserve }
 
 part proofs/groups, proofs/pools
 

@@ -1,13 +1,13 @@
+import ./chance { Chance }
 import ./forecast { Forecast }
 import ./roster
-import ./target { Target }
 
 // The names in the best group of each size, or "-" for a size that's no better than a smaller one.
 fn best_groups(text: Str) -> List<Text> {
   team = roster.parse(text)
   without_reserve = Forecast.of(team, [])
   Forecast { total, covered, .. } = without_reserve
-  var lookout = Lookout.new(team, total, Target { part: 0, whole: 1 })
+  var lookout = Lookout.new(team, total, Chance { part: 0, whole: 1 })
   var best = Group { reserves: [], covered }, found = List<Text>()
   for size in 1..=team.people.count(person => person.is_reserve) {
     if best_of_size(team, size, best, edit lookout) is some(group) {

@@ -2,8 +2,8 @@
 //
 // It's never suggested. It only shows that the target is within reach, which bounds can't do if
 // inviting everyone leaves nothing to spare.
+import ./chance { Chance }
 import ./forecast { Forecast, Work }
-import ./target { Target }
 import ./team { Team }
 
 pub type Hunch { invited: List<Int> }
@@ -13,7 +13,7 @@ type OutOfWork {}
 pub fn Hunch.new() -> Hunch { Hunch { invited: [] } }
 
 // Returns true if it gets to a group that reaches the target, with at most this much more work.
-pub fn Hunch.follow(edit self, team: Team, target: Target, max_work: Work) -> Bool {
+pub fn Hunch.follow(edit self, team: Team, target: Chance, max_work: Work) -> Bool {
   claim never panics except ["deep recursion"]
   claim terminates
 
@@ -51,7 +51,7 @@ fn most_needed(team: Team, invited: Set<Int>, forecast: Forecast) -> List<Int> {
       decreases (next else -1) + 1
 
       traveler = team.people[leg]
-      help *= F64(traveler.attendance.comes) / F64(traveler.attendance.out_of)
+      help *= F64(traveler.attendance.part) / F64(traveler.attendance.whole)
       if traveler.is_reserve and not invited.has(leg) { reserves.push(leg) }
       next = traveler.ride
     }

@@ -12,7 +12,7 @@ const hidden_nurse = """
 
 test "a hunch invites the rides of whoever is needed, and goes on when it's given more work" {
   team = roster.parse(hidden_nurse)
-  target = Target { part: 1, whole: 8 }
+  target = Chance { part: 1, whole: 8 }
   var hunch = Hunch.new()
   expect not hunch.follow(team, target, 1.0)
   expect hunch.follow(team, target, F64.infinity())
@@ -21,5 +21,5 @@ test "a hunch invites the rides of whoever is needed, and goes on when it's give
 
 test "a hunch gives up on a target that's out of reach" {
   var hunch = Hunch.new()
-  expect not hunch.follow(roster.parse(hidden_nurse), Target { part: 1, whole: 7 }, F64.infinity())
+  expect not hunch.follow(roster.parse(hidden_nurse), Chance { part: 1, whole: 7 }, F64.infinity())
 }

@@ -6,9 +6,9 @@
 // and the bounds take up to about twice as much, so a target is called out of reach in about four
 // forecasts' time at most.
 import big { Integer }
+import ./chance { Chance }
 import ./forecast { Draft, Forecast, Work, covered_cases, covered_weight }
 import ./hunch { Hunch }
-import ./target { Target }
 import ./team { Team }
 
 // The search can stop, and the lookout has the forecast that shows why.
@@ -18,7 +18,7 @@ pub type Outlook = unknown | within_reach | out_of_reach(Forecast)
 
 pub type Lookout {
   pub readonly team: Team,
-  pub readonly target: Target,
+  pub readonly target: Chance,
   pub readonly outlook: Outlook = :unknown,
   total: Integer,
   draft: Draft,  // with every reserve invited
@@ -35,7 +35,7 @@ pub type Lookout {
   claim every method { @team == old @team and @target == old @target }
 
 // `total` is the weight of all the team's turnouts.
-pub fn Lookout.new(team: Team, total: Integer, target: Target) -> Lookout {
+pub fn Lookout.new(team: Team, total: Integer, target: Chance) -> Lookout {
   Lookout { team, target, total, draft: Draft.new(team, team.reserves()), hunch: Hunch.new() }
 }
 
@@ -92,7 +92,7 @@ fn Lookout.look_further(edit self) {
   @outlook = if is_too_high { exact_outlook(@team, @target) } else { :within_reach }
 }
 
-fn exact_outlook(team: Team, target: Target) -> Outlook {
+fn exact_outlook(team: Team, target: Chance) -> Outlook {
   forecast = Forecast.of(team, team.reserves())
   if target.is_reached(forecast.covered, forecast.total) { return :within_reach }
   :out_of_reach(forecast)

@@ -4,10 +4,10 @@ import runtime
 import serving
 import system
 import tasks
+import ./chance { Chance }
 import ./confirmations
 import ./report
 import ./roster
-import ./target { Target }
 
 // Works out the exact chance that the volunteers who turn up can fill every role.
 //
@@ -22,7 +22,7 @@ data Options {
   roster: cli.FileOrDash,
   // count this person as certain to come, as long as any ride of theirs does
   confirmed: List<Text>,
-  target: Target?,  // find the fewest reserves to invite for this chance of opening, such as 90%
+  target: Chance?,  // find the fewest reserves to invite for this chance of opening, such as 90%
   memory: Megabytes = 2048,  // give up on a team that needs more memory than this
 }
 

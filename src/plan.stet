@@ -1,8 +1,8 @@
 // Works out the fewest reserves to invite for a target.
+import ./chance { Chance }
 import ./forecast { Forecast, all_cases, covered_cases, more_never_hurts }
 import ./groups { Choice, Group, best_of_size, is_exact, is_unbeaten, no_list_does_better }
 import ./lookout { Lookout }
-import ./target { Target }
 import ./team { Team }
 
 part proofs/plan
@@ -18,7 +18,7 @@ pub spec fn is_baseline(team: Team, forecast: Forecast) -> Bool {
     and forecast.total.value() == all_cases(team.people)
 }
 
-spec fn reaches(team: Team, invited: [Int], target: Target) -> Bool {
+spec fn reaches(team: Team, invited: [Int], target: Chance) -> Bool {
   target.is_at_most(covered_cases(team, invited), all_cases(team.people))
 }
 
@@ -39,7 +39,7 @@ spec fn last_of(steps: [Group]) -> [Int] {
 }
 
 // It really reaches the target. No fewer people do, and no others of that number do better.
-spec fn is_fewest(team: Team, suggested: [Int], target: Target) -> Bool {
+spec fn is_fewest(team: Team, suggested: [Int], target: Chance) -> Bool {
   reaches(team, suggested, target) and every other: Choice {
     (if other.of.size < suggested.size { not reaches(team, other.of, target) })
       and if other.of.size == suggested.size {
@@ -48,7 +48,7 @@ spec fn is_fewest(team: Team, suggested: [Int], target: Target) -> Bool {
   }
 }
 
-pub fn Plan.of(team: Team, without_reserve: Forecast, target: Target) -> Plan {
+pub fn Plan.of(team: Team, without_reserve: Forecast, target: Chance) -> Plan {
   proved require is_baseline(team, without_reserve)
   claim (result is :already_met) == reaches(team, [], target)
   claim if result is :invite(steps) { not steps.is_empty() and are_best_steps(team, steps) }

@@ -23,7 +23,7 @@ test "a target at or just above any group's chance takes the model's fewest rese
   for (_, chance) in chances {
     for part in chance..=min(chance + 1, whole) {
       fewest = chances.first_where(each => each.1 >= part)
-      match Plan.of(team, Forecast.of(team, []), Target { part, whole }) {
+      match Plan.of(team, Forecast.of(team, []), Chance { part, whole }) {
         :already_met => expect fewest is some((group, _)) and group.is_empty()
         :invite(steps) => {
           suggested = steps[steps.size - 1]

@@ -2,13 +2,12 @@
 import big { Integer }
 import unicode { format_table }
 import ./as_read
-import ./chance { fraction, percentage }
+import ./chance { Chance, fraction, percentage }
 import ./forecast { Forecast }
 import ./groups { Group }
 import ./names { printable }
 import ./plan { Plan, is_baseline }
 import ./reserves { Advice }
-import ./target { Target }
 import ./team { Team }
 
 const what_short_means = """
@@ -17,7 +16,7 @@ const what_short_means = """
 
   """
 
-pub fn write(team: Team, target: Target?) -> Text {
+pub fn write(team: Team, target: Chance?) -> Text {
   advice = Advice.of(team)
   forecast = advice.without_reserve
   var parts = as_read.describe(team)
@@ -72,7 +71,7 @@ fn suggestion(team: Team, advice: Advice) -> Text {
   "Best reserve to invite: {names_of(team, [best.reserve])}\n\n{ranking}"
 }
 
-fn way_to_reach(team: Team, without_reserve: Forecast, target: Target) -> Text {
+fn way_to_reach(team: Team, without_reserve: Forecast, target: Chance) -> Text {
   proved require is_baseline(team, without_reserve)
 
   wanted = with_exact(Integer.from_int(target.part), Integer.from_int(target.whole))

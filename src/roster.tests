@@ -159,7 +159,7 @@ fn meaning(roster: Str) -> List<Text>? {
     }
 
     kind = if person.is_reserve { "reserve" } else { "volunteer" }
-    chance = "{person.attendance.comes}/{person.attendance.out_of}"
+    chance = "{person.attendance.part}/{person.attendance.whole}"
     skills = person.skills.map(role => copy team.roles[role].name).sorted()
     sentences.push("line {person.line}: {kind} {journey}, {chance}, {skills}")
   }

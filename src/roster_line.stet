@@ -1,6 +1,7 @@
 // Reads one line of a roster, without looking up the names in it.
+import ./chance { Chance }
 import ./names
-import ./team { Attendance, Role }
+import ./team { Role }
 
 pub type Entry = role(Role) | person(Listing)
 
@@ -8,7 +9,7 @@ pub type Entry = role(Role) | person(Listing)
 pub data Listing {
   name: Text,
   is_reserve: Bool,
-  attendance: Attendance,
+  attendance: Chance,
   skills: List<Text>,
   ride: Text?,
 }
@@ -55,7 +56,7 @@ pub fn parse(line: [u8]) -> Entry? {
 
 fn parse_listing(name: Str, is_reserve: Bool, details: Str) -> Listing {
   items = details.split(',').map(item => item.trim())
-  attendance = parse_attendance(items[0])
+  attendance = parse_chance(items[0])
   var listing = Listing { name, is_reserve, attendance, skills: [], ride: none }
   for item in items[1..] {
     if item.is_empty() { fail Mistake.blank_item }
@@ -84,25 +85,25 @@ fn first_word(text: Str) -> (Text, Str) {
 }
 
 // A bare number is refused, since 1 could mean either 1% or certainty.
-pub fn parse_attendance(text: Str) -> Attendance {
-  (comes, out_of) = if text.strip_suffix("%") is some(percentage) {
+pub fn parse_chance(text: Str) -> Chance {
+  (part, whole) = if text.strip_suffix("%") is some(percentage) {
     parse_percentage(percentage.trim())
   } else {
     (top, some(bottom)) = text.cut('/') else fail Mistake.bad_chance
     (parse_digits(top.trim(), :bad_chance), parse_digits(bottom.trim(), :bad_chance))
   }
 
-  if out_of == 0 or comes > out_of { fail Mistake.bad_chance }
-  Attendance { comes, out_of }
+  if whole == 0 or part > whole { fail Mistake.bad_chance }
+  Chance { part, whole }
 }
 
 // Turns "87.5" into (875, 1000).
 fn parse_percentage(text: Str) -> (Int, Int) {
-  (whole, after_point) = text.cut('.')
+  (before_point, after_point) = text.cut('.')
   decimals = after_point else ""
-  comes = parse_digits("{whole}{decimals}", :bad_chance)
-  out_of = 10.checked_pow(decimals.size + 2) else fail Mistake.long_number
-  (comes, out_of)
+  part = parse_digits("{before_point}{decimals}", :bad_chance)
+  whole = 10.checked_pow(decimals.size + 2) else fail Mistake.long_number
+  (part, whole)
 }
 
 fn parse_digits(text: Str, otherwise: Mistake) -> Int {

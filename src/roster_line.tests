@@ -1,3 +1,5 @@
+import ./chance { Chance }
+
 test "blank lines and comments say nothing" {
   expect parse(each("", " \t\r", "# role cook: 3", "  # a note")) is none
 }
@@ -11,7 +13,7 @@ test "a person has a chance, and then skills and a ride in any order" {
   expect parse("reserve Zoë Hall: 2/3, cook, Rides with Ann Lee, first aider") == :person(Listing {
     name: "Zoë Hall",
     is_reserve: true,
-    attendance: Attendance { comes: 2, out_of: 3 },
+    attendance: Chance { part: 2, whole: 3 },
     skills: ["cook", "first aider"],
     ride: "Ann Lee",
   })
@@ -34,17 +36,17 @@ test "any whitespace reads as one space" {
 }
 
 test "a chance is a percentage or a fraction" {
-  expect parse_attendance("0%") == Attendance { comes: 0, out_of: 100 }
-  expect parse_attendance("100 %") == Attendance { comes: 100, out_of: 100 }
-  expect parse_attendance("87.5%") == Attendance { comes: 875, out_of: 1000 }
-  expect parse_attendance("0.05%") == Attendance { comes: 5, out_of: 10_000 }
-  expect parse_attendance("7 / 9") == Attendance { comes: 7, out_of: 9 }
+  expect parse_chance("0%") == Chance { part: 0, whole: 100 }
+  expect parse_chance("100 %") == Chance { part: 100, whole: 100 }
+  expect parse_chance("87.5%") == Chance { part: 875, whole: 1000 }
+  expect parse_chance("0.05%") == Chance { part: 5, whole: 10_000 }
+  expect parse_chance("7 / 9") == Chance { part: 7, whole: 9 }
 }
 
 test "anything else isn't a chance" {
   text =
     each("", "%", ".%", "1", "0.9", "100.1%", "-5%", "+5%", "1.2.3%", "4/3", "0/0", "1/", "1/2%")
-  expect parse_attendance(text) fails :bad_chance
+  expect parse_chance(text) fails :bad_chance
 }
 
 test "each mistake is named" {

@@ -1,9 +1,10 @@
 // Builds the program's own values for tests.
+import ./chance { Chance }
 import ./model
-import ./team { Attendance, Person, Role, Team }
+import ./team { Person, Role, Team }
 
-pub fn volunteer(comes: Int, out_of: Int, skills: List<Int>, ride: Int? = none) -> Person {
-  attendance = Attendance { comes, out_of }
+pub fn volunteer(part: Int, whole: Int, skills: List<Int>, ride: Int? = none) -> Person {
+  attendance = Chance { part, whole }
   Person { name: "someone", line: 1, is_reserve: false, attendance, skills, ride }
 }
 

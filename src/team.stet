@@ -1,15 +1,8 @@
 // The roles of a shift, and the people who might fill them.
+import ./chance { Chance }
 import ./rota { Skills }
 
 pub data Role { name: Text, need: Int } where need >= 0
-
-// The chance that someone comes, as long as their ride does.
-pub data Attendance { comes: Int, out_of: Int } where 0 <= comes <= out_of and out_of > 0
-
-// Is above zero if this is the higher chance, and zero if they're equal.
-pub fn Attendance.lead_over(self, other: Attendance) -> i128 {
-  i128(@comes) * other.out_of - i128(other.comes) * @out_of
-}
 
 // Whether someone has said that they're definitely coming, and if so how the roster lists them.
 pub type Confirmation = unconfirmed | by_volunteer | by_reserve
@@ -18,7 +11,7 @@ pub data Person {
   name: Text,
   line: Int,  // where the roster lists them
   is_reserve: Bool,
-  attendance: Attendance,
+  attendance: Chance,  // that they come, as long as their ride does
   skills: Skills,
   ride: Int?,  // the position in the team of the person who brings them
   confirmation: Confirmation = :unconfirmed,

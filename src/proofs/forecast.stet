@@ -185,7 +185,7 @@ proof fn prospects_split(
   spec comes = cases_present(people[at], invited.has(at), turnout.absent_rides)
   claim prospects(people, invited, outcome, at, turnout)
     == comes * prospects_if_present(people, invited, outcome, at, turnout)
-      + (people[at].attendance.out_of - comes) * prospects_if_absent(
+      + (people[at].attendance.whole - comes) * prospects_if_absent(
         people, invited, outcome, at, turnout,
       )
 }

@@ -23,8 +23,8 @@ pub proof fn gains_in_proportion(team: Team, invited: [Int], extra: Int, more: [
   require is_lone_reserve(team, extra), adds_only(team, invited, extra, more)
 
   spec reserve = team.people[extra]
-  claim (covered_cases(team, more) - covered_cases(team, invited)) * reserve.attendance.out_of
-    == worth_of(team, invited, reserve.skills) * reserve.attendance.comes
+  claim (covered_cases(team, more) - covered_cases(team, invited)) * reserve.attendance.whole
+    == worth_of(team, invited, reserve.skills) * reserve.attendance.part
 
   could_come_first(team, invited, extra, more, 0, [], [])
 }
@@ -44,9 +44,9 @@ proof fn could_come_first(
   spec needs = team.roles.map(role => role.need)
   spec chance = team.people[extra].attendance
   spec joined = [team.people[extra].skills] + crew
-  claim chance.out_of * cases_from(team.people, more, :opens, at, needs, crew, absent)
-    == chance.comes * cases_from(team.people, invited, :opens, at, needs, joined, absent)
-      + (chance.out_of - chance.comes) * cases_from(
+  claim chance.whole * cases_from(team.people, more, :opens, at, needs, crew, absent)
+    == chance.part * cases_from(team.people, invited, :opens, at, needs, joined, absent)
+      + (chance.whole - chance.part) * cases_from(
         team.people, invited, :opens, at, needs, crew, absent,
       )
 

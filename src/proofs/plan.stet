@@ -1,7 +1,7 @@
 // Why the first size to reach a target is the smallest, and why the search may stop early.
 part of plan
 
-proof fn none_this_small_reach(team: Team, best: [Int], size: Int, target: Target) {
+proof fn none_this_small_reach(team: Team, best: [Int], size: Int, target: Chance) {
   require is_unbeaten(team, best, size), not reaches(team, best, target)
   claim every other: Choice {
     if other.of.size <= size { not reaches(team, other.of, target) }
@@ -10,7 +10,7 @@ proof fn none_this_small_reach(team: Team, best: [Int], size: Int, target: Targe
   no_list_does_better(team, best, size)
 }
 
-proof fn first_to_reach_is_fewest(team: Team, before: [Int], suggested: [Int], target: Target) {
+proof fn first_to_reach_is_fewest(team: Team, before: [Int], suggested: [Int], target: Chance) {
   require is_unbeaten(team, before, suggested.size - 1), not reaches(team, before, target)
   require is_unbeaten(team, suggested, suggested.size), reaches(team, suggested, target)
   claim is_fewest(team, suggested, target)
@@ -19,7 +19,7 @@ proof fn first_to_reach_is_fewest(team: Team, before: [Int], suggested: [Int], t
   no_list_does_better(team, suggested, suggested.size)
 }
 
-proof fn none_reach_if_all_cannot(team: Team, everyone: [Int], target: Target) {
+proof fn none_reach_if_all_cannot(team: Team, everyone: [Int], target: Chance) {
   require every at, person in team.people {
     if person.is_reserve { everyone.has(at) }
   }

@@ -71,8 +71,8 @@ proof fn swap_or_drop_wins(team: Team, group: [Int], at: Int, better: Int) {
   if precedes(team, better, group[at]) { first_difference_wins(team, swapped, group, better) }
 }
 
-proof fn likelier_gains_more(a: Attendance, b: Attendance, worth: Int, gain_a: Int, gain_b: Int) {
-  require gain_a * a.out_of == worth * a.comes, gain_b * b.out_of == worth * b.comes
+proof fn likelier_gains_more(a: Chance, b: Chance, worth: Int, gain_a: Int, gain_b: Int) {
+  require gain_a * a.whole == worth * a.part, gain_b * b.whole == worth * b.part
   claim if gain_b > 0 and a.lead_over(b) > 0 { gain_a > gain_b }
   claim if a.lead_over(b) == 0 { gain_a == gain_b }
 }

@@ -12,8 +12,8 @@ pub spec fn is_as_sure(team: Team, surer: Team) -> Bool {
 spec fn is_as_willing(person: Person, surer: Person) -> Bool {
   surer.skills == person.skills
     and surer.ride == person.ride
-    and surer.attendance.out_of == person.attendance.out_of
-    and surer.attendance.comes >= person.attendance.comes
+    and surer.attendance.whole == person.attendance.whole
+    and surer.attendance.part >= person.attendance.part
     and (person.is_reserve or not surer.is_reserve)
 }
 
