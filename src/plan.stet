@@ -12,12 +12,6 @@ pub type Plan =
   | invite(List<Group>)     // the best group of each size that helps, ending with the suggested one
   | out_of_reach(Forecast)  // with every reserve invited
 
-// It has the team's exact chance with nobody invited.
-pub spec fn is_baseline(team: Team, forecast: Forecast) -> Bool {
-  forecast.covered.value() == covered_cases(team, [])
-    and forecast.total.value() == all_cases(team.people)
-}
-
 spec fn reaches(team: Team, invited: [Int], target: Chance) -> Bool {
   target.is_at_most(covered_cases(team, invited), all_cases(team.people))
 }
@@ -49,7 +43,7 @@ spec fn is_fewest(team: Team, suggested: [Int], target: Chance) -> Bool {
 }
 
 pub fn Plan.of(team: Team, without_reserve: Forecast, target: Chance) -> Plan {
-  proved require is_baseline(team, without_reserve)
+  proved require without_reserve.is_exact(team, [])
   claim (result is :already_met) == reaches(team, [], target)
   claim if result is :invite(steps) { not steps.is_empty() and are_best_steps(team, steps) }
   claim if result is :out_of_reach(forecast) { forecast.is_exact(team, team.reserves()) }

@@ -6,7 +6,7 @@ import ./chance { Chance, fraction, percentage }
 import ./forecast { Forecast }
 import ./groups { Group }
 import ./names { printable }
-import ./plan { Plan, is_baseline }
+import ./plan { Plan }
 import ./reserves { Advice }
 import ./team { Team }
 
@@ -72,7 +72,7 @@ fn suggestion(team: Team, advice: Advice) -> Text {
 }
 
 fn way_to_reach(team: Team, without_reserve: Forecast, target: Chance) -> Text {
-  proved require is_baseline(team, without_reserve)
+  proved require without_reserve.is_exact(team, [])
 
   wanted = with_exact(Integer.from_int(target.part), Integer.from_int(target.whole))
   answer: Text = match Plan.of(team, without_reserve, target) {

@@ -1,6 +1,6 @@
 // Works out which reserve to invite.
 import big { Integer }
-import ./forecast { Forecast, all_cases, covered_cases, covered_weight, short_cases }
+import ./forecast { Forecast, covered_cases, covered_weight }
 import ./team { Team }
 
 // The weight of the covered turnouts if the person at this position is invited. Every forecast for
@@ -53,13 +53,7 @@ spec fn is_ranked(invitations: [Invitation]) -> Bool {
 }
 
 pub fn Advice.of(team: Team) -> Advice {
-  claim result.without_reserve.covered.value() == covered_cases(team, [])
-  claim result.without_reserve.total.value() == all_cases(team.people)
-  claim result.without_reserve.short.size == team.roles.size
-  claim every role, weight in result.without_reserve.short {
-    weight.value() == short_cases(team, [], role)
-  }
-
+  claim result.without_reserve.is_exact(team, [])
   claim lists_reserves_before(team, result.invitations, team.people.size)
   claim is_ranked(result.invitations)
 
