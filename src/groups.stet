@@ -1,5 +1,8 @@
 // Finds the best reserves to invite together, by weighing each group of them that could be the
 // best.
+//
+// It has three orders: the roster's, that of groups, and that of the reserves in a pool. Each has a
+// function that the search calls, which is proved equal to the one whose name ends in `_spec`.
 import big { Integer }
 import ./chance { Chance }
 import ./forecast {
@@ -21,18 +24,18 @@ pub spec data Choice { of: List<Int> }
 // They're all reserves, and are in the roster's order, so nobody is there twice.
 pub spec fn is_group(team: Team, members: [Int]) -> Bool {
   (every member in members { is_reserve(team, member) }) and every later, member in members {
-    every earlier in 0..later { precedes(team, members[earlier], member) }
+    every earlier in 0..later { is_listed_before_spec(team, members[earlier], member) }
   }
 }
 
-spec fn precedes(team: Team, a: Int, b: Int) -> Bool {
+spec fn is_listed_before_spec(team: Team, a: Int, b: Int) -> Bool {
   team.people.get(a) is some(first)
     and team.people.get(b) is some(second)
     and (first.line < second.line or (first.line == second.line and a < b))
 }
 
 // The higher chance wins, then the smaller group, and then the roster's order.
-pub spec fn beats(team: Team, a: [Int], b: [Int]) -> Bool {
+pub spec fn is_better_group_spec(team: Team, a: [Int], b: [Int]) -> Bool {
   covered_cases(team, a) > covered_cases(team, b)
     or (covered_cases(team, a) == covered_cases(team, b)
       and (a.size < b.size or (a.size == b.size and wins_tie(team, a, b))))
@@ -43,7 +46,11 @@ spec fn wins_tie(team: Team, a: [Int], b: [Int]) -> Bool {
   decreases a.size
 
   if a.is_empty() or b.is_empty() { return false }
-  if a[0] == b[0] { wins_tie(team, a[1..], b[1..]) } else { precedes(team, a[0], b[0]) }
+  if a[0] == b[0] {
+    wins_tie(team, a[1..], b[1..])
+  } else {
+    is_listed_before_spec(team, a[0], b[0])
+  }
 }
 
 // The group has the chance that inviting it really gives.
@@ -54,7 +61,9 @@ pub spec fn is_exact(team: Team, group: Group) -> Bool {
 // No group of up to this size beats these members.
 pub spec fn is_unbeaten(team: Team, members: [Int], size: Int) -> Bool {
   every other: Choice {
-    if is_group(team, other.of) and other.of.size <= size { not beats(team, other.of, members) }
+    if is_group(team, other.of) and other.of.size <= size {
+      not is_better_group_spec(team, other.of, members)
+    }
   }
 }
 
@@ -79,7 +88,7 @@ pub fn best_of_size(team: Team, size: Int, best_smaller: Group, edit lookout: Lo
   try_groups(team, team.ignoring_skills(), [], size, edit best, edit lookout)
   prove every other: Choice {
     if is_group(team, other.of) and other.of.size <= size {
-      not beats(team, other.of, best.reserves)
+      not is_better_group_spec(team, other.of, best.reserves)
     }
   } by {
     passing_over_never_wins(team, other, best.reserves, size)
@@ -88,7 +97,7 @@ pub fn best_of_size(team: Team, size: Int, best_smaller: Group, edit lookout: Lo
   if best.reserves.size == size { best } else { none }
 }
 
-// Weighs each group of this size that begins with `chosen`, and keeps any that outdoes the best.
+// Weighs each group of this size that begins with `chosen`, and keeps any that beats the best.
 fn try_groups(
   team: Team,
   easier: Team,
@@ -104,7 +113,7 @@ fn try_groups(
   claim best.reserves == old best.reserves or best.reserves.size == size
   claim every other: Choice {
     if succeeds and completes(team, chosen, size, other.of) {
-      not beats(team, other.of, best.reserves)
+      not is_better_group_spec(team, other.of, best.reserves)
     }
   }
 
@@ -130,7 +139,7 @@ fn try_groups(
     if lookout.weigh(easier, chosen).compare(best.covered) < 0 { return }
 
     group = Group { reserves: chosen, covered: lookout.weigh(team, chosen) }
-    if outdoes(team, group, best) {
+    if is_better_group(team, group, best) {
       proof winner_is_no_worse(team, chosen, best.reserves)
       best = group
     }
@@ -141,7 +150,7 @@ fn try_groups(
   for next, person in team.people {
     invariant every other: Choice {
       if completes(team, chosen, size, other.of) and other.of[chosen.size] < next {
-        not beats(team, other.of, best.reserves)
+        not is_better_group_spec(team, other.of, best.reserves)
       }
     }
 
@@ -163,7 +172,7 @@ fn strands_someone(team: Team, group: [Int]) -> Bool {
   )
 }
 
-// Whether it's too late to choose someone who outranks one of those who are chosen.
+// Whether it's too late to choose someone who is ahead of one of the chosen in their pool.
 fn passes_someone_over(team: Team, chosen: [Int], size: Int) -> Bool {
   proved require is_group(team, chosen)
   claim if result {
@@ -174,14 +183,15 @@ fn passes_someone_over(team: Team, chosen: [Int], size: Int) -> Bool {
   any other in 0..team.people.size {
     (chosen.size == size or is_listed_before(team, other, last))
       and not chosen.has(other)
-      and chosen.any(member => outranks(team, other, member))
+      and chosen.any(member => is_ahead_in_pool(team, other, member))
   }
 }
 
-// Of two reserves who have the same skills and travel alone, the likelier is the better one to
-// invite, whoever else is. If they're as likely, the one who is listed first wins the tie.
-fn outranks(team: Team, a: Int, b: Int) -> Bool {
-  claim result == ranks_higher(team, a, b)
+// Reserves who have the same skills and travel alone are a pool. Of two of them, the likelier is
+// the better one to invite, whoever else is. If they're as likely, the one who is listed first
+// wins.
+fn is_ahead_in_pool(team: Team, a: Int, b: Int) -> Bool {
+  claim result == is_ahead_in_pool_spec(team, a, b)
 
   first = team.people[a]
   second = team.people[b]
@@ -194,9 +204,9 @@ fn outranks(team: Team, a: Int, b: Int) -> Bool {
     and team.people.all(person => person.ride != a and person.ride != b)
 }
 
-fn outdoes(team: Team, a: Group, b: Group) -> Bool {
+fn is_better_group(team: Team, a: Group, b: Group) -> Bool {
   proved require is_exact(team, a) and is_exact(team, b)
-  claim result == beats(team, a.reserves, b.reserves)
+  claim result == is_better_group_spec(team, a.reserves, b.reserves)
 
   order = a.covered.compare(b.covered)
   if order != 0 { return order > 0 }
@@ -214,7 +224,7 @@ fn outdoes(team: Team, a: Group, b: Group) -> Bool {
 
 // A team that was read has one person to a line, but its type doesn't say so.
 fn is_listed_before(team: Team, a: Int, b: Int) -> Bool {
-  claim result == precedes(team, a, b)
+  claim result == is_listed_before_spec(team, a, b)
 
   (team.people[a].line, a) < (team.people[b].line, b)
 }

@@ -3,7 +3,7 @@ part of groups
 
 spec fn is_no_worse(team: Team, now: [Int], before: [Int]) -> Bool {
   every other: Choice {
-    if beats(team, other.of, now) { beats(team, other.of, before) }
+    if is_better_group_spec(team, other.of, now) { is_better_group_spec(team, other.of, before) }
   }
 }
 
@@ -29,20 +29,20 @@ proof fn ties_are_ordered(team: Team, a: [Int], b: [Int], c: [Int]) {
   if a.size > 0 and b.size > 0 and c.size > 0 { ties_are_ordered(team, a[1..], b[1..], c[1..]) }
 }
 
-proof fn never_beats_itself(team: Team, members: [Int]) {
+proof fn never_wins_tie_with_itself(team: Team, members: [Int]) {
   claim not wins_tie(team, members, members)
   decreases members.size
 
-  if members.size > 0 { never_beats_itself(team, members[1..]) }
+  if members.size > 0 { never_wins_tie_with_itself(team, members[1..]) }
 }
 
 proof fn winner_is_no_worse(team: Team, winner: [Int], loser: [Int]) {
-  require beats(team, winner, loser)
-  claim is_no_worse(team, winner, loser) and not beats(team, winner, winner)
+  require is_better_group_spec(team, winner, loser)
+  claim is_no_worse(team, winner, loser) and not is_better_group_spec(team, winner, winner)
 
-  never_beats_itself(team, winner)
+  never_wins_tie_with_itself(team, winner)
   prove every other: Choice {
-    if beats(team, other.of, winner) { beats(team, other.of, loser) }
+    if is_better_group_spec(team, other.of, winner) { is_better_group_spec(team, other.of, loser) }
   } by {
     ties_are_ordered(team, other.of, winner, loser)
   }
@@ -51,7 +51,7 @@ proof fn winner_is_no_worse(team: Team, winner: [Int], loser: [Int]) {
 proof fn stranding_never_wins(team: Team, group: [Int], best: [Int]) {
   require is_group(team, group), is_unbeaten(team, best, group.size - 1)
   require any member in group { is_stranded(team, group, member) }
-  claim not beats(team, group, best)
+  claim not is_better_group_spec(team, group, best)
 
   if group.find_where(member => is_stranded(team, group, member)) is some(at) {
     others = Choice { of: group.without(at) }
@@ -82,7 +82,7 @@ spec fn with_member(team: Team, group: [Int], member: Int) -> [Int] {
   claim every each in result { each == member or group.has(each) }
 
   last = group.last() else return [member]
-  if precedes(team, last, member) { return group + [member] }
+  if is_listed_before_spec(team, last, member) { return group + [member] }
   with_member(team, group[..group.size - 1], member) + [last]
 }
 

@@ -1,22 +1,22 @@
-// Why the best group never has a reserve in place of one who outranks them.
+// Why the best group never has a reserve in place of one who is ahead of them in their pool.
 part of groups
 
-spec fn ranks_higher(team: Team, a: Int, b: Int) -> Bool {
+spec fn is_ahead_in_pool_spec(team: Team, a: Int, b: Int) -> Bool {
   if not is_lone_reserve(team, a) or not is_lone_reserve(team, b) { return false }
   lead = team.people[a].attendance.lead_over(team.people[b].attendance)
   team.people[a].skills == team.people[b].skills
-    and (lead > 0 or (lead == 0 and precedes(team, a, b)))
+    and (lead > 0 or (lead == 0 and is_listed_before_spec(team, a, b)))
 }
 
 spec fn is_passed_over(team: Team, group: [Int], other: Int) -> Bool {
-  not group.has(other) and any member in group { ranks_higher(team, other, member) }
+  not group.has(other) and any member in group { is_ahead_in_pool_spec(team, other, member) }
 }
 
 spec fn passes_over_nobody(team: Team, group: [Int]) -> Bool {
   every other in 0..team.people.size { not is_passed_over(team, group, other) }
 }
 
-// For each member, how many people outrank them. Swapping one for a higher one always lowers it.
+// For each member, how many are ahead of them. Swapping one for a higher one always lowers it.
 spec fn total_rank(team: Team, group: [Int]) -> Int {
   group.sum(member => rank_among(team, member, team.people.size))
 }
@@ -25,22 +25,22 @@ spec fn rank_among(team: Team, member: Int, count: Int) -> Int {
   claim result >= 0
 
   if count <= 0 { return 0 }
-  rank_among(team, member, count - 1) + Int(ranks_higher(team, count - 1, member))
+  rank_among(team, member, count - 1) + Int(is_ahead_in_pool_spec(team, count - 1, member))
 }
 
 // A group that beats `best` can be mended, one swap at a time, until it passes over nobody.
 proof fn passing_over_never_wins(team: Team, group: Choice, best: [Int], size: Int) {
   require is_group(team, group.of), group.of.size <= size, is_unbeaten(team, best, size - 1)
   require every other: Choice {
-    if completes(team, [], size, other.of) { not beats(team, other.of, best) }
+    if completes(team, [], size, other.of) { not is_better_group_spec(team, other.of, best) }
   }
 
-  claim not beats(team, group.of, best)
+  claim not is_better_group_spec(team, group.of, best)
   decreases total_rank(team, group.of)
 
   everyone = range_list(0, team.people.size)
   if everyone.first_where(each => is_passed_over(team, group.of, each)) is some(better)
-      and group.of.find_where(member => ranks_higher(team, better, member)) is some(at) {
+      and group.of.find_where(member => is_ahead_in_pool_spec(team, better, member)) is some(at) {
     rest = Choice { of: group.of.without(at) }
     swapped = Choice { of: with_member(team, rest.of, better) }
     swap_or_drop_wins(team, group.of, at, better)
@@ -50,14 +50,14 @@ proof fn passing_over_never_wins(team: Team, group: Choice, best: [Int], size: I
   }
 }
 
-// Either the member adds nothing, or the one who outranks them would do better.
+// Either the member adds nothing, or the one who is ahead of them would do better.
 proof fn swap_or_drop_wins(team: Team, group: [Int], at: Int, better: Int) {
   require is_group(team, group), 0 <= at < group.size
-  require ranks_higher(team, better, group[at]), not group.has(better)
+  require is_ahead_in_pool_spec(team, better, group[at]), not group.has(better)
 
   spec rest = group.without(at)
   spec swapped = with_member(team, rest, better)
-  claim beats(team, rest, group) or beats(team, swapped, group)
+  claim is_better_group_spec(team, rest, group) or is_better_group_spec(team, swapped, group)
 
   gains_in_proportion(team, rest, group[at], group)
   gains_in_proportion(team, rest, better, swapped)
@@ -68,7 +68,9 @@ proof fn swap_or_drop_wins(team: Team, group: [Int], at: Int, better: Int) {
     covered_cases(team, swapped) - covered_cases(team, rest),
     covered_cases(team, group) - covered_cases(team, rest),
   )
-  if precedes(team, better, group[at]) { first_difference_wins(team, swapped, group, better) }
+  if is_listed_before_spec(team, better, group[at]) {
+    first_difference_wins(team, swapped, group, better)
+  }
 }
 
 proof fn likelier_gains_more(a: Chance, b: Chance, worth: Int, gain_a: Int, gain_b: Int) {
@@ -79,7 +81,7 @@ proof fn likelier_gains_more(a: Chance, b: Chance, worth: Int, gain_a: Int, gain
 
 proof fn first_difference_wins(team: Team, a: [Int], b: [Int], extra: Int) {
   require is_group(team, a), is_group(team, b), a.size == b.size, a.has(extra), not b.has(extra)
-  require every member in b { a.has(member) or precedes(team, extra, member) }
+  require every member in b { a.has(member) or is_listed_before_spec(team, extra, member) }
   claim wins_tie(team, a, b)
   decreases a.size
 
@@ -88,12 +90,12 @@ proof fn first_difference_wins(team: Team, a: [Int], b: [Int], extra: Int) {
 
 proof fn swap_lowers_rank(team: Team, group: [Int], at: Int, better: Int) {
   require is_group(team, group), 0 <= at < group.size
-  require ranks_higher(team, better, group[at]), not group.has(better)
+  require is_ahead_in_pool_spec(team, better, group[at]), not group.has(better)
   claim 0
     <= total_rank(team, with_member(team, group.without(at), better))
     < total_rank(team, group)
 
-  fewer_outrank_the_higher(team, better, group[at], team.people.size)
+  fewer_are_ahead_of_the_higher(team, better, group[at], team.people.size)
   member_adds_their_rank(team, group.without(at), better)
 }
 
@@ -108,10 +110,12 @@ proof fn member_adds_their_rank(team: Team, group: [Int], member: Int) {
   }
 }
 
-proof fn fewer_outrank_the_higher(team: Team, higher: Int, lower: Int, count: Int) {
-  require ranks_higher(team, higher, lower)
+proof fn fewer_are_ahead_of_the_higher(team: Team, higher: Int, lower: Int, count: Int) {
+  require is_ahead_in_pool_spec(team, higher, lower)
   claim rank_among(team, higher, count) + Int(higher < count) <= rank_among(team, lower, count)
   decreases count
 
-  if count > 0 { fewer_outrank_the_higher(team, higher, lower, count - 1) }
+  if count > 0 {
+    fewer_are_ahead_of_the_higher(team, higher, lower, count - 1)
+  }
 }
