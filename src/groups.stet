@@ -204,9 +204,11 @@ fn is_ahead_in_pool(team: Team, a: Int, b: Int) -> Bool {
     and team.people.all(person => person.ride != a and person.ride != b)
 }
 
-fn is_better_group(team: Team, a: Group, b: Group) -> Bool {
+pub fn is_better_group(team: Team, a: Group, b: Group) -> Bool {
   proved require is_exact(team, a) and is_exact(team, b)
   claim result == is_better_group_spec(team, a.reserves, b.reserves)
+  claim never panics
+  claim terminates
 
   order = a.covered.compare(b.covered)
   if order != 0 { return order > 0 }

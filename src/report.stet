@@ -57,7 +57,7 @@ fn shortage_table(heading: Str, team: Team, forecast: Forecast) -> Text {
 
 // Names the best reserve, and then ranks them all.
 fn suggestion(team: Team, advice: Advice) -> Text {
-  if advice.invitations.is_empty() {
+  if advice.ranking.is_empty() {
     had_reserves = team.people.any(person => person.confirmation is :by_reserve)
     if had_reserves { return "No reserve is left to invite.\n" }
     return "The roster lists no reserves.\n"
@@ -65,10 +65,8 @@ fn suggestion(team: Team, advice: Advice) -> Text {
 
   best = advice.best else return "No single reserve would raise the chance of opening.\n"
 
-  singles =
-    advice.invitations.map(each => Group { reserves: [each.reserve], covered: each.covered })
-  ranking = gains_table("If you invite", team, advice.without_reserve, singles)
-  "Best reserve to invite: {names_of(team, [best.reserve])}\n\n{ranking}"
+  ranking = gains_table("If you invite", team, advice.without_reserve, advice.ranking)
+  "Best reserve to invite: {names_of(team, best.reserves)}\n\n{ranking}"
 }
 
 fn way_to_reach(team: Team, without_reserve: Forecast, target: Chance) -> Text {

@@ -4,7 +4,7 @@ import ./samples { team_of_members }
 
 fn best_of(text: Str) -> Text? {
   team = roster.parse(text)
-  Advice.of(team).best.map(best => copy team.people[best.reserve].name)
+  Advice.of(team).best.map(best => copy team.people[best.reserves[0]].name)
 }
 
 test "a reserve with their own way there beats a keener one who shares the weak link's car" {
@@ -48,17 +48,18 @@ test "nobody is suggested if no one reserve would help" {
 test "the best reserve is the model's" (wanted: [Bool; 4], drawn: List<model.Member>) {
   needs = wanted.map(is_wanted => if is_wanted { 1 } else { 0 })
   members = drawn.first_items(5)
-  var best: Int? = none, highest = model.odds(needs, members, []).covered
+  var best: List<Int>? = none, highest = model.odds(needs, members, []).covered
   for at in 0..members.size {
     covered = model.odds(needs, members, [at]).covered
-    if covered > highest { (best, highest) = (at, covered) }
+    if covered > highest { (best, highest) = ([at], covered) }
   }
 
   advice = Advice.of(team_of_members(needs, members))
-  expect advice.best?.reserve == best
-  expect advice.invitations.size == members.count(member => member.is_reserve)
-  for invitation in advice.invitations {
-    expect invitation.covered.to_int() == model.odds(needs, members, [invitation.reserve]).covered
+  expect advice.best?.reserves == best
+  expect advice.ranking.size == members.count(member => member.is_reserve)
+  for single in advice.ranking {
+    expect single.reserves.size == 1
+    expect single.covered.to_int() == model.odds(needs, members, single.reserves).covered
   }
 }
 
@@ -67,7 +68,7 @@ test "inviting a reserve never lowers the chance" (
   drawn: List<model.Member>,
 ) {
   advice = Advice.of(team_of_members(wanted.map(need => Int(need)), drawn.first_items(12)))
-  for invitation in advice.invitations {
-    expect invitation.covered.compare(advice.without_reserve.covered) >= 0
+  for single in advice.ranking {
+    expect single.covered.compare(advice.without_reserve.covered) >= 0
   }
 }
