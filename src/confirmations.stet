@@ -1,7 +1,7 @@
 // Marks the people who have said that they're definitely coming.
 import system
 import ./chance { Chance }
-import ./forecast { all_cases, covered_cases, is_as_sure, surer_never_hurts }
+import ./definition { all_cases, covered_cases, is_as_sure, surer_never_hurts }
 import ./names
 import ./team { Person, Team }
 

@@ -5,7 +5,7 @@
 // function that the search calls, which is proved equal to the one whose name ends in `_spec`.
 import big { Integer }
 import ./chance { Chance }
-import ./forecast {
+import ./definition {
   covered_cases, gains_in_proportion, is_lone_reserve, more_never_hurts, skills_only_hinder,
   worth_of,
 }

@@ -7,7 +7,8 @@
 // forecasts' time at most.
 import big { Integer }
 import ./chance { Chance }
-import ./forecast { Draft, Forecast, Work, covered_cases, covered_weight }
+import ./definition { covered_cases }
+import ./forecast { Draft, Forecast, Work, covered_weight }
 import ./hunch { Hunch }
 import ./team { Team }
 

@@ -1,6 +1,7 @@
 // Works out the fewest reserves to invite for a target.
 import ./chance { Chance }
-import ./forecast { Forecast, all_cases, covered_cases, more_never_hurts }
+import ./definition { all_cases, covered_cases, more_never_hurts }
+import ./forecast { Forecast }
 import ./groups { Choice, Group, best_of_size, is_exact, is_unbeaten, no_list_does_better }
 import ./lookout { Lookout }
 import ./team { Team }

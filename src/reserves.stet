@@ -1,6 +1,7 @@
 // Works out which reserve to invite.
 import big { Integer }
-import ./forecast { Forecast, covered_cases, covered_weight }
+import ./definition { covered_cases }
+import ./forecast { Forecast, covered_weight }
 import ./groups { Group, is_better_group, is_better_group_spec, is_exact }
 import ./team { Team }
 

@@ -1,5 +1,5 @@
 // Why a shift opens at least as often if anyone can fill any place.
-part of forecast
+part of definition
 
 pub proof fn skills_only_hinder(team: Team, easier: Team, invited: [Int]) {
   require ignores_skills(team, easier)

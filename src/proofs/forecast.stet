@@ -50,13 +50,6 @@ spec fn outcome_weight_of(
   entries.sum(entry => entry.value.value() * prospects(people, invited, outcome, at, entry.key))
 }
 
-// Everyone from `at` on finds their ride absent in both lists, or in neither.
-spec fn strand_the_same(people: [Person], at: Int, absent: [Int], other: [Int]) -> Bool {
-  every later, person in people {
-    if later >= at and person.ride is some(ride) { absent.has(ride) == other.has(ride) }
-  }
-}
-
 // Two turnouts that are alike, and strand the same passengers, have the same prospects.
 proof fn same_prospects(
   people: [Person],

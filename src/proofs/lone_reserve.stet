@@ -1,5 +1,5 @@
 // Why a reserve who travels alone adds to the chance of opening in proportion to their own chance.
-part of forecast
+part of definition
 
 // They're a reserve who neither takes nor gives a ride.
 pub spec fn is_lone_reserve(team: Team, at: Int) -> Bool {

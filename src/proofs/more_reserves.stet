@@ -1,5 +1,5 @@
 // Why inviting more reserves never lowers the chance of opening.
-part of forecast
+part of definition
 
 // Whoever else arrives, the second crew can fill the needs if the first can.
 spec fn does_as_well(needs: [Int], crew: [Skills], better: [Skills]) -> Bool {

@@ -1,5 +1,5 @@
 // Why the shift opens at least as often if people are surer to come.
-part of forecast
+part of definition
 
 // They're the same people, with the same rides. Nobody is less likely to come, or has to be invited
 // who didn't before.
