@@ -1,16 +1,13 @@
-// Weighs every turnout of a team, in whole numbers so that nothing is rounded.
-//
-// It takes the people one at a time, and splits each turnout so far into one where they come and
-// one where they don't. Turnouts that can only go on in the same way are merged, so there are
-// usually far fewer than two to the power of the team's size.
+// The exact chances of opening and of each shortage, for a team and the reserves who are invited.
 import big { Integer }
-import ./definition {
-  Outcome, all_cases, cases_from, cases_of, cases_present, covered_cases, happens, short_cases,
-  strand_the_same,
-}
-import ./rota { Skills, can_fill, lacks, takes_a_person_for_each_place }
-import ./shortfall { Latecomers, Shortfall, are_alike, closed_just_if_short, lack_the_same }
+import ./definition { Outcome, all_cases, cases_from, cases_of, covered_cases, short_cases }
+import ./rota { Skills, can_fill, takes_a_person_for_each_place }
 import ./team { Person, Team }
+import ./turnouts {
+  Turnout, Weights, before_anyone, closures_are_shortages, final_cover, final_shortage,
+  have_every_role, none_is_negative, open_or_closed, outcome_weight, outcome_weight_of, prospects,
+  total_weight, ways_to_come, weigh_person, weight_covered, weight_lacking, weight_short_of,
+}
 
 part proofs/forecast
 
@@ -29,14 +26,6 @@ pub type Forecast {
   claim if @uncovered.value() > 0 {
     any weight in @short { weight.value() > 0 }
   }
-
-// All that matters about the people who have been weighed so far.
-type Turnout {
-  shortfall: Shortfall,
-  absent_rides: List<Int>,  // those who are absent, and have a passenger still to be weighed
-}
-
-type Weights = Map<Turnout, Integer>
 
 // A rough measure of processor time, for comparing one job with another.
 pub type Work = F64
@@ -81,25 +70,9 @@ pub fn Forecast.in_steps<E>(team: Team, invited: [Int], before_step: fn(Work) fa
     total = total.mul_int(person.attendance.whole)
   }
 
-  spec end = team.people.size
-  var covered = Integer.from_int(0), uncovered = Integer.from_int(0)
-  for turnout, weight in weights {
-    invariant covered.value() + uncovered.value() + weight_of(_rest.entry_list()) == total.value()
-    invariant covered.value()
-        + outcome_weight_of(team.people, invited, :opens, end, _rest.entry_list())
-      == covered_cases(team, invited)
-    invariant covered.value() >= 0 and uncovered.value() >= 0
-    invariant uncovered.value() + weight_closed(_rest.entry_list())
-      == weight_closed(weights.entry_list())
-
-    proof final_prospects(team.people, invited, :opens, turnout)
-    if turnout.shortfall.is_covered() {
-      covered = covered.add(weight)
-    } else {
-      uncovered = uncovered.add(weight)
-    }
-  }
-
+  proof final_cover(team.people, invited, weights.entry_list())
+  proof open_or_closed(weights.entry_list())
+  covered = weight_covered(weights)
   short = List.filled_by(team.roles.size, role => weight_short_of(weights, role))
   prove every role, weight in short { weight.value() == short_cases(team, invited, role) } by {
     final_shortage(team.people, invited, weights.entry_list(), role)
@@ -110,7 +83,7 @@ pub fn Forecast.in_steps<E>(team: Team, invited: [Int], before_step: fn(Work) fa
     short[role].value() == weight_lacking(weights.entry_list(), role)
   }
 
-  Forecast { total, covered, uncovered, short }
+  Forecast { total, covered, uncovered: total.sub(covered), short }
 }
 
 // The weight of the covered turnouts alone. It's usually much less work than a forecast, which has
@@ -243,13 +216,6 @@ fn work_to_weigh(team: Team, invited: [Int], at: Int, weights: Weights) -> Work 
   work
 }
 
-fn before_anyone(team: Team) -> Weights {
-  var weights = Weights()
-  nobody = Turnout { shortfall: Shortfall.new(team.needs()), absent_rides: [] }
-  weights[nobody] = Integer.from_int(1)
-  weights
-}
-
 // Drops the turnouts that would have more places than people even if everyone from `from` on came.
 fn drop_hopeless(team: Team, invited: [Int], from: Int, still_to_come: Int, edit weights: Weights) {
   proved require 0 <= from <= team.people.size and have_every_role(team, weights)
@@ -280,160 +246,4 @@ fn count_expected(people: [Person], invited: [Int]) -> Int {
 
 fn is_expected(people: [Person], invited: [Int], at: Int) -> Bool {
   not people[at].is_reserve or invited.has(at)
-}
-
-fn weight_covered(weights: Weights) -> Integer {
-  claim result.value() == weight_open(weights.entry_list())
-  claim never panics
-
-  var sum = Integer.from_int(0)
-  for turnout, weight in weights {
-    if turnout.shortfall.is_covered() { sum = sum.add(weight) }
-  }
-
-  sum
-}
-
-// Splits each turnout by whether the person at this position comes.
-fn weigh_person(team: Team, invited: [Int], at: Int, weights: Weights) -> Weights {
-  require 0 <= at < team.people.size
-  proved require have_every_role(team, weights)
-  claim have_every_role(team, result)
-  claim total_weight(result) == total_weight(weights) * team.people[at].attendance.whole
-  claim every outcome: Outcome {
-    outcome_weight(team.people, invited, outcome, at + 1, result)
-      == outcome_weight(team.people, invited, outcome, at, weights)
-  }
-
-  claim if none_is_negative(weights) { none_is_negative(result) }
-
-  var next = Weights()
-  for turnout, weight in weights {
-    invariant total_weight(next)
-      == (total_weight(weights) - weight_of(_rest.entry_list())) * team.people[at].attendance.whole
-    invariant every outcome: Outcome {
-      outcome_weight(team.people, invited, outcome, at + 1, next)
-          + outcome_weight_of(team.people, invited, outcome, at, _rest.entry_list())
-        == outcome_weight(team.people, invited, outcome, at, weights)
-    }
-
-    invariant have_every_role(team, next)
-      and if none_is_negative(weights) { none_is_negative(next) }
-
-    split(team, invited, at, turnout, weight, edit next)
-  }
-
-  next
-}
-
-// Shares out one turnout's weight between the turnouts that it can lead to.
-fn split(
-  team: Team,
-  invited: [Int],
-  at: Int,
-  turnout: Turnout,
-  weight: Integer,
-  edit next: Weights,
-) {
-  proved require turnout.shortfall.needs.size == team.roles.size and have_every_role(team, next)
-  claim have_every_role(team, next)
-  claim total_weight(next)
-    == total_weight(old next) + weight.value() * team.people[at].attendance.whole
-  claim every outcome: Outcome {
-    outcome_weight(team.people, invited, outcome, at + 1, next)
-      == outcome_weight(team.people, invited, outcome, at + 1, old next)
-        + weight.value() * prospects(team.people, invited, outcome, at, turnout)
-  } by {
-    prospects_split(team.people, invited, outcome, at, turnout)
-  }
-
-  claim if none_is_negative(old next) and weight.value() >= 0 { none_is_negative(next) }
-
-  person = team.people[at]
-  comes = ways_to_come(person, invited.has(at), turnout.absent_rides)
-  stays_away = person.attendance.whole - comes
-  if comes > 0 {
-    present = Turnout {
-      shortfall: turnout.shortfall.joined_by(person.skills),
-      absent_rides: still_missed(team.people, at + 1, turnout.absent_rides),
-    }
-
-    prove every outcome: Outcome {
-      prospects(team.people, invited, outcome, at + 1, present)
-        == prospects_if_present(team.people, invited, outcome, at, turnout)
-    } by {
-      present_is_kept(team.people, invited, outcome, at, turnout, present)
-    }
-
-    add_weight(edit next, present, weight.mul_int(comes))
-  }
-
-  if stays_away > 0 {
-    absent = Turnout {
-      ..turnout,
-      absent_rides: still_missed(team.people, at + 1, turnout.absent_rides + [at]),
-    }
-
-    prove every outcome: Outcome {
-      prospects(team.people, invited, outcome, at + 1, absent)
-        == prospects_if_absent(team.people, invited, outcome, at, turnout)
-    } by {
-      absent_is_kept(team.people, invited, outcome, at, turnout, absent)
-    }
-
-    add_weight(edit next, absent, weight.mul_int(stays_away))
-  }
-}
-
-// Keeps those of the absent who were to bring someone from position `from` on.
-fn still_missed(people: [Person], from: Int, absent: [Int]) -> List<Int> {
-  claim strand_the_same(people, from, result, absent)
-
-  absent.filter(ride => any later in from..people.size { people[later].ride == ride })
-}
-
-// In how many of their equally likely cases the person comes.
-fn ways_to_come(person: Person, is_invited: Bool, absent_rides: [Int]) -> Int {
-  claim result == cases_present(person, is_invited, absent_rides)
-
-  if person.is_reserve and not is_invited { return 0 }
-  if person.ride is some(ride) and absent_rides.has(ride) { return 0 }
-  person.attendance.part
-}
-
-fn add_weight(edit weights: Weights, turnout: Turnout, weight: Integer) {
-  claim total_weight(weights) == total_weight(old weights) + weight.value()
-  claim every people: List<Person> {
-    every invited: List<Int> {
-      every at: Int {
-        every outcome: Outcome {
-          outcome_weight(people, invited, outcome, at, weights)
-            == outcome_weight(people, invited, outcome, at, old weights)
-              + weight.value() * prospects(people, invited, outcome, at, turnout)
-        }
-      }
-    }
-  }
-
-  claim if none_is_negative(old weights) and weight.value() >= 0 { none_is_negative(weights) }
-
-  spec before = weights.entry_list()
-  edit sum = weights.get_or_insert(turnout, Integer.from_int(0))
-  sum = sum.add(weight)
-  spec total = sum
-  prove identical(weights.entry_list(), map_with_entry(before, turnout, total))
-  proof adds_to_every_count(before, turnout, total, weight.value())
-}
-
-fn weight_short_of(weights: Weights, role: Int) -> Integer {
-  proved require every turnout, _ in weights { 0 <= role < turnout.shortfall.needs.size }
-  claim result.value() == weight_lacking(weights.entry_list(), role)
-  claim never panics
-
-  var sum = Integer.from_int(0)
-  for turnout, weight in weights {
-    if turnout.shortfall.is_short_of(role) { sum = sum.add(weight) }
-  }
-
-  sum
 }
