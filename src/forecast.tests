@@ -1,13 +1,10 @@
 import ./model
-import ./samples { team_of, team_of_members, volunteer }
+import ./samples { positions_of, team_of, team_of_members, volunteer }
+import ./team { Person }
 
 fn chance(team: Team, invited: [Int] = []) -> Text {
   forecast = Forecast.of(team, invited)
   "{forecast.covered}/{forecast.total}"
-}
-
-fn positions_of(flags: [Bool]) -> List<Int> {
-  List.filled_by(flags.size, at => at).filter(at => flags[at])
 }
 
 test "two drivers who travel apart are safer than two who share a ride" {
@@ -60,46 +57,4 @@ test "every chance matches the model, whoever is invited" (
   expect forecast.covered.to_int() == odds.covered
   expect forecast.uncovered.to_int() == odds.total - odds.covered
   for role in 0..4 { expect forecast.short[role].to_int() == odds.short[role] }
-}
-
-test "dropping hopeless turnouts gives the full forecast's chance" (
-  wanted: [model.Need; 4],
-  drawn: List<model.Member>,
-  is_asked: [Bool; 12],
-) {
-  team = team_of_members(wanted.map(need => Int(need)), drawn.first_items(12))
-  for invited in List.filled_by(team.people.size, at => copy [at][..]) + [positions_of(is_asked)] {
-    expect covered_weight(team, invited, _ => {}) == Forecast.of(team, invited).covered
-  }
-}
-
-test "a turnout is kept while the invited reserve could still fill its last place" {
-  reserve = Person { ..volunteer(1, 2, [0]), is_reserve: true }
-  team = team_of([2], [volunteer(1, 1, [0]), volunteer(0, 1, [0]), reserve])
-  expect covered_weight(team, [2], _ => {}).to_int() == 1
-  expect covered_weight(team, [], _ => {}).is_zero()
-}
-
-test "bounds hold the exact weight, and meet if there's room for every turnout" (
-  wanted: [model.Need; 4],
-  drawn: List<model.Member>,
-  is_asked: [Bool; 12],
-) {
-  team = team_of_members(wanted.map(need => Int(need)), drawn.first_items(12))
-  invited = positions_of(is_asked)
-  exact = covered_weight(team, invited, _ => {})
-  var draft = Draft.new(team, invited)
-  loop {
-    widest = draft.bounds(team, invited, 1 << 12)
-    expect widest.low == exact and widest.high == exact
-    for max_width in [1, 2, 5, 20] {
-      bounds = draft.bounds(team, invited, max_width)
-      expect bounds.low.compare(exact) <= 0 and exact.compare(bounds.high) <= 0
-      expect bounds.work <= widest.work
-      expect draft.narrowed(max_width).width() == min(draft.width(), max_width)
-    }
-
-    if draft.at == team.people.size { return }
-    draft.advance(team, invited)
-  }
 }

@@ -3,8 +3,9 @@
 // It's never suggested. It only shows that the target is within reach, which bounds can't do if
 // inviting everyone leaves nothing to spare.
 import ./chance { Chance }
-import ./forecast { Forecast, Work }
+import ./forecast { Forecast }
 import ./team { Team }
+import ./work { Work }
 
 pub type Hunch { invited: List<Int> }
 

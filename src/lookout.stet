@@ -6,11 +6,14 @@
 // and the bounds take up to about twice as much, so a target is called out of reach in about four
 // forecasts' time at most.
 import big { Integer }
+import ./bounds { Bounds }
 import ./chance { Chance }
 import ./definition { covered_cases }
-import ./forecast { Draft, Forecast, Work, covered_weight }
+import ./draft { Draft }
+import ./forecast { Forecast }
 import ./hunch { Hunch }
 import ./team { Team }
+import ./work { Work }
 
 // The search can stop, and the lookout has the forecast that shows why.
 pub data OutOfReach {}
@@ -26,6 +29,7 @@ pub type Lookout {
   hunch: Hunch,
   last_width: Size = 0,       // how many turnouts the last bounds followed
   forecast_work: Work = 0.0,  // the least that the forecast could take
+  draft_work: Work = 0.0,
   search_work: Work = 0.0,
 }
   claim @draft.is_for(@team, @team.reserves())
@@ -45,7 +49,13 @@ pub fn Lookout.weigh(edit self, team: Team, invited: [Int]) -> Integer {
   claim if succeeds { result.value() == covered_cases(team, invited) }
   claim if fails { @outlook is :out_of_reach(_) }
 
-  covered_weight(team, invited, work => @allow(work))
+  var draft = Draft.new(team, invited)
+  for _ in 0..team.people.size {
+    @allow(draft.work_to_advance(team, invited))
+    draft.advance(team, invited)
+  }
+
+  draft.covered(team, invited)
 }
 
 // Looks far enough ahead to allow the search this much more work, or fails if there's no point.
@@ -72,21 +82,23 @@ fn Lookout.look_further(edit self) {
   claim terminates
 
   everyone = @team.reserves()
+  @draft_work += @draft.work_to_advance(@team, everyone)
   @draft.advance(@team, everyone)
-  @forecast_work = max(@forecast_work, @draft.work)
+  @forecast_work = max(@forecast_work, @draft_work)
 
   // Bounds are tried each time that the draft doubles, and at its end, where they're exact.
   is_done = @draft.at == @team.people.size
   width = if is_done { @draft.width() } else { @draft.width() / 2 }
   if not is_done and (width == 0 or width < 2 * @last_width) { return }
 
-  bounds = @draft.bounds(@team, everyone, width)
+  bounds = Bounds.of(@draft, @team, everyone, width)
+  work = @draft_work + bounds.work
   @last_width = width
-  @forecast_work = max(@forecast_work, bounds.work)
+  @forecast_work = max(@forecast_work, work)
   is_too_high = not @target.is_reached(bounds.high, @total)
   is_clear = is_too_high
     or @target.is_reached(bounds.low, @total)
-    or @hunch.follow(@team, @target, bounds.work / 8.0)
+    or @hunch.follow(@team, @target, work / 8.0)
   if not is_clear { return }
 
   @draft = Draft.new(@team, everyone)  // This frees its memory.

@@ -1,7 +1,8 @@
 // Works out which reserve to invite.
 import big { Integer }
 import ./definition { covered_cases }
-import ./forecast { Forecast, covered_weight }
+import ./draft { covered_weight }
+import ./forecast { Forecast }
 import ./groups { Group, is_better_group, is_better_group_spec, is_exact }
 import ./team { Team }
 
@@ -75,7 +76,7 @@ fn rank_each(team: Team) -> List<Group> {
     invariant lists_reserves_before(team, ranking, at) and is_ranked(team, ranking)
 
     if not person.is_reserve { continue }
-    single = Group { reserves: [at], covered: covered_weight(team, [at], _ => {}) }
+    single = Group { reserves: [at], covered: covered_weight(team, [at]) }
     place = ranking.partition_point(other => not is_better_group(team, single, other))
     proof stays_ranked(team, ranking, place, single)
     ranking.insert(place, single)

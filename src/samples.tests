@@ -20,3 +20,7 @@ pub fn team_of_members(needs: [Int], members: [model.Member]) -> Team {
     Person { ..person, name: "Person {at}", line: at + 1, is_reserve: member.is_reserve }
   }))
 }
+
+pub fn positions_of(flags: [Bool]) -> List<Int> {
+  List.filled_by(flags.size, at => at).filter(at => flags[at])
+}

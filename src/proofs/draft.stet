@@ -1,5 +1,5 @@
 // Why dropping the turnouts that have too few people left doesn't change the count.
-part of forecast
+part of draft
 
 // How many people from `at` on are volunteers, or reserves who are invited.
 spec fn expected_from(people: [Person], invited: [Int], at: Int) -> Int {
