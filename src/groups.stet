@@ -11,6 +11,7 @@ import ./definition {
 }
 import ./lookout { Lookout }
 import ./team { Team, ignores_skills, is_reserve }
+import ./work { work_to_screen }
 
 part proofs/groups, proofs/pools
 
@@ -123,8 +124,7 @@ fn try_groups(
   claim terminates
   decreases size - chosen.size
 
-  // Even a group that isn't weighed takes some work.
-  lookout.allow(F64(team.people.size) * F64(chosen.size))
+  lookout.allow(work_to_screen(team, chosen.size))
   if passes_someone_over(team, chosen, size) { return }
 
   if chosen.size == size {

@@ -15,6 +15,10 @@ import ./hunch { Hunch }
 import ./team { Team }
 import ./work { Work }
 
+// A hunch gets this share of the work that it took to reach some bounds. That work about doubles
+// from one try to the next, so all the hunches together cost about a quarter of a forecast.
+const hunch_share = 0.125
+
 // The search can stop, and the lookout has the forecast that shows why.
 pub data OutOfReach {}
 
@@ -68,41 +72,59 @@ pub fn Lookout.allow(edit self, work: Work) {
   while @outlook is :unknown and @search_work > @forecast_work and @draft.at < @team.people.size {
     decreases if @outlook is :unknown { 1 + @team.people.size - @draft.at } else { 0 }
 
-    @look_further()
+    @advance_draft()
+    width = @width_for_bounds() else continue
+    guess = @guess_reach(width) else continue
+    @settle(guess)
   }
 
   if @outlook is :out_of_reach(_) { fail OutOfReach {} }
 }
 
-// The bounds and the hunch only decide what's worked out next, so they can't change an answer.
-fn Lookout.look_further(edit self) {
+fn Lookout.advance_draft(edit self) {
   proved require @draft.at < @team.people.size
-  claim if @outlook is :unknown { @draft.at == old @draft.at + 1 }
-  claim never panics except ["deep recursion"]
-  claim terminates
 
   everyone = @team.reserves()
   @draft_work += @draft.work_to_advance(@team, everyone)
-  @draft.advance(@team, everyone)
   @forecast_work = max(@forecast_work, @draft_work)
+  @draft.advance(@team, everyone)
+}
 
-  // Bounds are tried each time that the draft doubles, and at its end, where they're exact.
-  is_done = @draft.at == @team.people.size
-  width = if is_done { @draft.width() } else { @draft.width() / 2 }
-  if not is_done and (width == 0 or width < 2 * @last_width) { return }
+// How many turnouts bounds should follow now, or none if it's too soon to try them again.
+fn Lookout.width_for_bounds(self) -> Size? {
+  // A finished draft gives exact bounds, for next to no work.
+  if @draft.at == @team.people.size { return @draft.width() }
 
-  bounds = Bounds.of(@draft, @team, everyone, width)
+  // Each turnout can split in two, so bounds that follow half never hold more than the draft does.
+  width = @draft.width() / 2
+
+  // If each try is twice as wide as the last, all the earlier ones cost about as much as this one.
+  if width > 0 and width >= 2 * @last_width { width } else { none }
+}
+
+// What the bounds and the hunch show. It only decides what's worked out next, so a mistake in them
+// can't change an answer.
+type Guess = reachable | too_high
+
+// Tries bounds of this width, and then the hunch. Returns none if neither shows anything.
+fn Lookout.guess_reach(edit self, width: Size) -> Guess? {
+  bounds = Bounds.of(@draft, @team, @team.reserves(), width)
   work = @draft_work + bounds.work
-  @last_width = width
   @forecast_work = max(@forecast_work, work)
-  is_too_high = not @target.is_reached(bounds.high, @total)
-  is_clear = is_too_high
-    or @target.is_reached(bounds.low, @total)
-    or @hunch.follow(@team, @target, work / 8.0)
-  if not is_clear { return }
+  @last_width = width
 
-  @draft = Draft.new(@team, everyone)  // This frees its memory.
-  @outlook = if is_too_high { exact_outlook(@team, @target) } else { :within_reach }
+  if not @target.is_reached(bounds.high, @total) { return :too_high }
+  if @target.is_reached(bounds.low, @total) { return :reachable }
+  if @hunch.follow(@team, @target, work * hunch_share) { :reachable } else { none }
+}
+
+// Stops looking. Only an exact forecast can show that the target is out of reach.
+fn Lookout.settle(edit self, guess: Guess) {
+  @draft = Draft.new(@team, @team.reserves())  // This frees its memory.
+  @outlook = match guess {
+    :reachable => :within_reach
+    :too_high => exact_outlook(@team, @target)
+  }
 }
 
 fn exact_outlook(team: Team, target: Chance) -> Outlook {

@@ -25,3 +25,9 @@ pub fn work_to_weigh(team: Team, invited: [Int], at: Int, weights: Weights) -> W
 
   work
 }
+
+// The work of seeing whether a group of this size passes someone over, which compares each person
+// in the team with each member. It's counted so that groups that aren't weighed aren't free.
+pub fn work_to_screen(team: Team, group_size: Int) -> Work {
+  F64(team.people.size) * F64(group_size)
+}
