@@ -9,7 +9,7 @@ import ./definition {
   covered_cases, gains_in_proportion, is_lone_reserve, more_never_hurts, skills_only_hinder,
   worth_of,
 }
-import ./lookout { Lookout }
+import ./lookout { Lookout, OutOfReach, falls_short }
 import ./team { Team, ignores_skills, is_reserve }
 import ./work { work_to_screen }
 
@@ -68,11 +68,12 @@ pub spec fn is_unbeaten(team: Team, members: [Int], size: Int) -> Bool {
   }
 }
 
-// Returns the best group of this size, or none if it's no better than the best smaller one.
+// Returns the best group of this size, or none if it's no better than the best smaller one. It
+// fails if the lookout finds that the target is out of reach.
 pub fn best_of_size(team: Team, size: Int, best_smaller: Group, edit lookout: Lookout) -> Group? {
   proved require is_exact(team, best_smaller)
     and best_smaller.reserves.size < size <= team.people.size
-  proved require is_unbeaten(team, best_smaller.reserves, size - 1)
+  proved require is_unbeaten(team, best_smaller.reserves, size - 1) and lookout.is_for(team)
   claim if succeeds and result is none { is_unbeaten(team, best_smaller.reserves, size) }
   claim if succeeds and result is some(group) {
     is_exact(team, group)
@@ -80,8 +81,8 @@ pub fn best_of_size(team: Team, size: Int, best_smaller: Group, edit lookout: Lo
       and is_unbeaten(team, group.reserves, size)
   }
 
-  claim lookout.team == old lookout.team and lookout.target == old lookout.target
-  claim if fails { lookout.outlook is :out_of_reach(_) }
+  claim lookout.is_for(team) and lookout.target == old lookout.target
+  claim if fails OutOfReach { with_everyone } { falls_short(with_everyone, team, lookout.target) }
   claim never panics except ["deep recursion"]
   claim terminates
 
@@ -107,7 +108,7 @@ fn try_groups(
   edit best: Group,
   edit lookout: Lookout,
 ) {
-  proved require ignores_skills(team, easier)
+  proved require ignores_skills(team, easier) and lookout.is_for(team)
   proved require is_group(team, chosen) and chosen.size <= size <= team.people.size
   proved require is_exact(team, best) and is_unbeaten(team, best.reserves, size - 1)
   claim is_exact(team, best) and is_no_worse(team, best.reserves, old best.reserves)
@@ -118,13 +119,13 @@ fn try_groups(
     }
   }
 
-  claim lookout.team == old lookout.team and lookout.target == old lookout.target
-  claim if fails { lookout.outlook is :out_of_reach(_) }
+  claim lookout.is_for(team) and lookout.target == old lookout.target
+  claim if fails OutOfReach { with_everyone } { falls_short(with_everyone, team, lookout.target) }
   claim never panics except ["deep recursion"]
   claim terminates
   decreases size - chosen.size
 
-  lookout.allow(work_to_screen(team, chosen.size))
+  lookout.allow(team, work_to_screen(team, chosen.size))
   if passes_someone_over(team, chosen, size) { return }
 
   if chosen.size == size {
@@ -136,9 +137,9 @@ fn try_groups(
     // Most groups lose to the best even if anyone could fill any place, which is far quicker to
     // weigh.
     proof skills_only_hinder(team, easier, chosen)
-    if lookout.weigh(easier, chosen).compare(best.covered) < 0 { return }
+    if lookout.weigh(team, easier, chosen).compare(best.covered) < 0 { return }
 
-    group = Group { reserves: chosen, covered: lookout.weigh(team, chosen) }
+    group = Group { reserves: chosen, covered: lookout.weigh(team, team, chosen) }
     if is_better_group(team, group, best) {
       proof winner_is_no_worse(team, chosen, best.reserves)
       best = group

@@ -1,4 +1,3 @@
-import ./chance { Chance }
 import ./forecast { Forecast }
 import ./roster
 
@@ -7,7 +6,7 @@ fn best_groups(text: Str) -> List<Text> {
   team = roster.parse(text)
   without_reserve = Forecast.of(team, [])
   Forecast { total, covered, .. } = without_reserve
-  var lookout = Lookout.new(team, total, Chance { part: 0, whole: 1 })
+  var lookout = Lookout.new(team, total, target: none)
   var best = Group { reserves: [], covered }, found = List<Text>()
   for size in 1..=team.people.count(person => person.is_reserve) {
     if best_of_size(team, size, best, edit lookout) is some(group) {

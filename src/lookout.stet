@@ -19,81 +19,90 @@ import ./work { Work }
 // from one try to the next, so all the hunches together cost about a quarter of a forecast.
 const hunch_share = 0.125
 
-// The search can stop, and the lookout has the forecast that shows why.
-pub data OutOfReach {}
+// The search can stop, and this forecast shows why.
+pub data OutOfReach { with_everyone: Forecast }
 
-pub type Outlook = unknown | within_reach | out_of_reach(Forecast)
+// It's the exact forecast with every reserve invited, and it doesn't reach the target.
+pub spec fn falls_short(with_everyone: Forecast, team: Team, target: Chance?) -> Bool {
+  with_everyone.is_exact(team, team.reserves())
+    and target is some(wanted)
+    and not wanted.is_at_most(with_everyone.covered.value(), with_everyone.total.value())
+}
 
 pub type Lookout {
-  pub readonly team: Team,
-  pub readonly target: Chance,
-  pub readonly outlook: Outlook = :unknown,
+  pub readonly target: Chance?,
   total: Integer,
   draft: Draft,  // with every reserve invited
   hunch: Hunch,
-  last_width: Size = 0,       // how many turnouts the last bounds followed
-  forecast_work: Work = 0.0,  // the least that the forecast could take
+  is_settled: Bool = false,
+  last_width: Size = 0,  // how many turnouts the last bounds followed
   draft_work: Work = 0.0,
+  forecast_work: Work = 0.0,  // the least that the forecast could take
   search_work: Work = 0.0,
 }
-  claim @draft.is_for(@team, @team.reserves())
-  claim if @outlook is :out_of_reach(forecast) {
-    forecast.is_exact(@team, @team.reserves())
-      and not @target.is_at_most(forecast.covered.value(), forecast.total.value())
-  }
-  claim every method { @team == old @team and @target == old @target }
+  claim every method { @target == old @target }
 
-// `total` is the weight of all the team's turnouts.
-pub fn Lookout.new(team: Team, total: Integer, target: Chance) -> Lookout {
-  Lookout { team, target, total, draft: Draft.new(team, team.reserves()), hunch: Hunch.new() }
+pub spec fn Lookout.is_for(self, team: Team) -> Bool { @draft.is_for(team, team.reserves()) }
+
+// `total` is the weight of all the team's turnouts. With no target, it never stops the search.
+pub fn Lookout.new(team: Team, total: Integer, target: Chance?) -> Lookout {
+  claim result.is_for(team) and result.target == target
+
+  Lookout { target, total, draft: Draft.new(team, team.reserves()), hunch: Hunch.new() }
 }
 
-// Weighs the covered turnouts for the search, which may use an easier team than the real one.
-pub fn Lookout.weigh(edit self, team: Team, invited: [Int]) -> Integer {
-  claim if succeeds { result.value() == covered_cases(team, invited) }
-  claim if fails { @outlook is :out_of_reach(_) }
+// Does what `covered_weight` does for the search, and allows each step of the work. The team that's
+// `weighed` may be an easier one than the real `team`.
+pub fn Lookout.weigh(edit self, team: Team, weighed: Team, invited: [Int]) -> Integer {
+  proved require @is_for(team)
+  claim @is_for(team)
+  claim if succeeds { result.value() == covered_cases(weighed, invited) }
+  claim if fails OutOfReach { with_everyone } { falls_short(with_everyone, team, @target) }
 
-  var draft = Draft.new(team, invited)
-  for _ in 0..team.people.size {
-    @allow(draft.work_to_advance(team, invited))
-    draft.advance(team, invited)
+  var draft = Draft.new(weighed, invited)
+  for _ in 0..weighed.people.size {
+    @allow(team, draft.work_to_advance(weighed, invited))
+    draft.advance(weighed, invited)
   }
 
-  draft.covered(team, invited)
+  draft.covered(weighed, invited)
 }
 
 // Looks far enough ahead to allow the search this much more work, or fails if there's no point.
-pub fn Lookout.allow(edit self, work: Work) {
-  claim fails == (@outlook is :out_of_reach(_))
+pub fn Lookout.allow(edit self, team: Team, work: Work) {
+  proved require @is_for(team)
+  claim @is_for(team)
+  claim if fails OutOfReach { with_everyone } { falls_short(with_everyone, team, @target) }
   claim never panics except ["deep recursion"]
   claim terminates
 
+  target = @target else return
   @search_work += work
-  while @outlook is :unknown and @search_work > @forecast_work and @draft.at < @team.people.size {
-    decreases if @outlook is :unknown { 1 + @team.people.size - @draft.at } else { 0 }
+  while not @is_settled and @search_work > @forecast_work and @draft.at < team.people.size {
+    decreases team.people.size - @draft.at
 
-    @advance_draft()
-    width = @width_for_bounds() else continue
-    guess = @guess_reach(width) else continue
-    @settle(guess)
+    @advance_draft(team)
+    width = @width_for_bounds(team) else continue
+    guess = @guess_reach(team, target, width) else continue
+    @settle(team)
+    if guess is :too_high { fail_if_out_of_reach(team, target) }
+    return
   }
-
-  if @outlook is :out_of_reach(_) { fail OutOfReach {} }
 }
 
-fn Lookout.advance_draft(edit self) {
-  proved require @draft.at < @team.people.size
+fn Lookout.advance_draft(edit self, team: Team) {
+  proved require @is_for(team) and @draft.at < team.people.size
 
-  everyone = @team.reserves()
-  @draft_work += @draft.work_to_advance(@team, everyone)
+  everyone = team.reserves()
+  @draft_work += @draft.work_to_advance(team, everyone)
   @forecast_work = max(@forecast_work, @draft_work)
-  @draft.advance(@team, everyone)
+  @draft.advance(team, everyone)
 }
 
 // How many turnouts bounds should follow now, or none if it's too soon to try them again.
-fn Lookout.width_for_bounds(self) -> Size? {
+fn Lookout.width_for_bounds(self, team: Team) -> Size? {
   // A finished draft gives exact bounds, for next to no work.
-  if @draft.at == @team.people.size { return @draft.width() }
+  if @draft.at == team.people.size { return @draft.width() }
 
   // Each turnout can split in two, so bounds that follow half never hold more than the draft does.
   width = @draft.width() / 2
@@ -107,28 +116,28 @@ fn Lookout.width_for_bounds(self) -> Size? {
 type Guess = reachable | too_high
 
 // Tries bounds of this width, and then the hunch. Returns none if neither shows anything.
-fn Lookout.guess_reach(edit self, width: Size) -> Guess? {
-  bounds = Bounds.of(@draft, @team, @team.reserves(), width)
+fn Lookout.guess_reach(edit self, team: Team, target: Chance, width: Size) -> Guess? {
+  proved require @is_for(team)
+
+  bounds = Bounds.of(@draft, team, team.reserves(), width)
   work = @draft_work + bounds.work
   @forecast_work = max(@forecast_work, work)
   @last_width = width
 
-  if not @target.is_reached(bounds.high, @total) { return :too_high }
-  if @target.is_reached(bounds.low, @total) { return :reachable }
-  if @hunch.follow(@team, @target, work * hunch_share) { :reachable } else { none }
+  if not target.is_reached(bounds.high, @total) { return :too_high }
+  if target.is_reached(bounds.low, @total) { return :reachable }
+  if @hunch.follow(team, target, work * hunch_share) { :reachable } else { none }
 }
 
-// Stops looking. Only an exact forecast can show that the target is out of reach.
-fn Lookout.settle(edit self, guess: Guess) {
-  @draft = Draft.new(@team, @team.reserves())  // This frees its memory.
-  @outlook = match guess {
-    :reachable => :within_reach
-    :too_high => exact_outlook(@team, @target)
+// Stops looking, and frees the draft's memory for the search or the forecast.
+fn Lookout.settle(edit self, team: Team) {
+  @is_settled = true
+  @draft = Draft.new(team, team.reserves())
+}
+
+fn fail_if_out_of_reach(team: Team, target: Chance) {
+  with_everyone = Forecast.of(team, team.reserves())
+  if not target.is_reached(with_everyone.covered, with_everyone.total) {
+    fail OutOfReach { with_everyone }
   }
-}
-
-fn exact_outlook(team: Team, target: Chance) -> Outlook {
-  forecast = Forecast.of(team, team.reserves())
-  if target.is_reached(forecast.covered, forecast.total) { return :within_reach }
-  :out_of_reach(forecast)
 }

@@ -77,10 +77,9 @@ pub fn Plan.of(team: Team, without_reserve: Forecast, target: Chance) -> Plan {
 
     size = smaller + 1
     spec before = best.reserves
-    better = best_of_size(team, size, best, edit lookout) catch _ {
-      :out_of_reach(with_everyone) = lookout.outlook else panic("the search stopped too soon")
+    better = best_of_size(team, size, best, edit lookout) catch stopped {
       proof none_reach_if_all_cannot(team, everyone, target)
-      return :out_of_reach(with_everyone)
+      return :out_of_reach(stopped.with_everyone)
     }
 
     best = better else continue
