@@ -2,11 +2,11 @@
 import unicode { format_table }
 import ./names { printable }
 import ./team { Person, Team }
+import ./wording { counted, names_of }
 
-// The parts that a report begins with.
-pub fn describe(team: Team) -> List<Text> {
-  heading = head_counts(team) + confirmed_names(team) + rides_to_ring(team)
-  [heading, skill_counts(team), dependents(team)].filter(text => not text.is_empty())
+// The report's first lines: how many people there are, and who has confirmed.
+pub fn heading(team: Team) -> Text {
+  head_counts(team) + confirmed_names(team) + confirmed_passenger_lines(team)
 }
 
 fn head_counts(team: Team) -> Text {
@@ -18,17 +18,14 @@ fn head_counts(team: Team) -> Text {
 
 // Lists those who have confirmed, in the roster's order.
 fn confirmed_names(team: Team) -> Text {
-  confirmed = team.people.filter(person => person.has_confirmed()).sorted_by(person => person.line)
+  var confirmed = List.filled_by(team.people.size, at => at)
+  confirmed.retain(at => team.people[at].has_confirmed())
+  confirmed.sort_by(at => team.people[at].line)
   if confirmed.is_empty() { return "" }
-  "Confirmed: {confirmed.map(person => printable(person.name)).join(", ")}\n"
+  "Confirmed: {names_of(team, confirmed)}\n"
 }
 
-// Unlike `with_noun`, this puts no commas in the number, since the report's others have none.
-pub fn counted(count: Int, noun: Str) -> Text {
-  "{count} {noun}{if count == 1 { "" } else { "s" }}"
-}
-
-fn skill_counts(team: Team) -> Text {
+pub fn skill_counts(team: Team) -> Text {
   var rows: List<List<Text>> = [["Skill", "Places", "Volunteers", "Reserves"]]
   for skill, role in team.roles {
     volunteers = team.people.count(person => not person.is_reserve and person.skills.has(skill))
@@ -40,22 +37,22 @@ fn skill_counts(team: Team) -> Text {
 }
 
 // Has a line for each person whose ride depends on a reserve.
-fn dependents(team: Team) -> Text {
+pub fn reserve_ride_lines(team: Team) -> Text {
   var lines = ""
   for (at, ride) in depending_on(team, person => person.is_reserve) {
-    lines.add("{name_of(team, at)} can only come if {name_of(team, ride)} is invited.\n")
+    lines.add("{names_of(team, [at])} can only come if {names_of(team, [ride])} is invited.\n")
   }
 
   lines
 }
 
 // Has a line for each person who has confirmed, but may still be absent.
-fn rides_to_ring(team: Team) -> Text {
+fn confirmed_passenger_lines(team: Team) -> Text {
   var lines = ""
   for (at, ride) in depending_on(team, may_stay_away) {
     if not team.people[at].has_confirmed() { continue }
-    passenger = name_of(team, at)
-    lines.add("{passenger} has confirmed, but can only come if {name_of(team, ride)} does.\n")
+    passenger = names_of(team, [at])
+    lines.add("{passenger} has confirmed, but can only come if {names_of(team, [ride])} does.\n")
   }
 
   lines
@@ -80,5 +77,3 @@ fn depending_on(team: Team, counts: fn(Person) -> Bool) -> List<(Int, Int)> {
 
   pairs.sorted_by(pair => team.people[pair.0].line)
 }
-
-fn name_of(team: Team, at: Int) -> Text { printable(team.people[at].name) }

@@ -86,6 +86,6 @@ test "someone who has confirmed has a line about their ride just if they might b
     people[at].skills = [4]
     might_be_absent = not Forecast.of(Team { ..team, people }, []).uncovered.is_zero()
     warning = "\nPerson {at} has confirmed, but can only come if "
-    expect as_read.describe(team)[0].contains(warning) == might_be_absent
+    expect as_read.heading(team).contains(warning) == might_be_absent
   }
 }

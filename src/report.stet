@@ -9,6 +9,7 @@ import ./names { printable }
 import ./plan { Plan }
 import ./reserves { Advice }
 import ./team { Team }
+import ./wording { counted, names_of }
 
 const what_short_means = """
   (Short means that one more person with the skill would fill another place.
@@ -19,9 +20,16 @@ const what_short_means = """
 pub fn write(team: Team, target: Chance?) -> Text {
   advice = Advice.of(team)
   forecast = advice.without_reserve
-  var parts = as_read.describe(team)
-  parts.append([chances(forecast), shortages(team, forecast), suggestion(team, advice)])
+  var parts: List<Text> = [
+    as_read.heading(team),
+    as_read.skill_counts(team),
+    as_read.reserve_ride_lines(team),
+    chances(forecast),
+    shortages(team, forecast),
+    suggestion(team, advice),
+  ]
   if target is some(wanted) { parts.push(way_to_reach(team, forecast, wanted)) }
+  parts.retain(part => not part.is_empty())
   parts.join("\n")
 }
 
@@ -78,7 +86,7 @@ fn way_to_reach(team: Team, without_reserve: Forecast, target: Chance) -> Text {
     :invite(steps) => {
       group = steps[steps.size - 1].reserves
       gains = gains_table("Best group", team, without_reserve, steps)
-      "Invite {as_read.counted(group.size, "reserve")}: {names_of(team, group)}\n\n{gains}"
+      "Invite {counted(group.size, "reserve")}: {names_of(team, group)}\n\n{gains}"
     }
     :out_of_reach(with_everyone) => {
       highest = with_exact(with_everyone.covered, with_everyone.total)
@@ -104,10 +112,6 @@ fn gains_table(heading: Str, team: Team, without_reserve: Forecast, groups: [Gro
   }
 
   format_table(rows, [:left, :right, :right])
-}
-
-fn names_of(team: Team, positions: [Int]) -> Text {
-  positions.map(at => printable(team.people[at].name)).join(", ")
 }
 
 fn with_exact(part: Integer, whole: Integer) -> Text {
