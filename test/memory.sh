@@ -1,12 +1,12 @@
 #!/bin/sh
 # Checks that the built program gives up on a team that doesn't fit in its memory limit.
-set -eu
+. "$(dirname "$0")/helpers.sh"
 
-fail() { echo "$1"; head -c 2000 err; exit 1; }
+fail_with_stderr() { head -c 2000 err >&2; fail "$1"; }
 
-# Runs the program, and sets `code` and `printed`. That's a checksum, since a report can be huge. The
-# limit on processor time stops a program that would go on to fill the machine.
-run() {
+# Runs the program, and sets `code` and `printed`. That's a checksum, since a report can be huge.
+# The limit on processor time stops a program that would go on to fill the machine.
+run_for_checksum() {
   printed=$(ulimit -t 90; set +e; { "$PROGRAM" "$@" 2> err; echo $? > code; } | cksum)
   code=$(cat code)
 }
@@ -14,10 +14,10 @@ run() {
 nothing=$(cksum < /dev/null)
 
 expect_refusal() {
-  [ "$code" = 4 ] || fail "$2: exited with $code, and not 4"
-  [ "$printed" = "$nothing" ] || fail "$2: printed part of a report"
+  [ "$code" = 4 ] || fail_with_stderr "$2: exited with $code, and not 4"
+  [ "$printed" = "$nothing" ] || fail_with_stderr "$2: printed part of a report"
   echo "covered: the team is too large to work out exactly in $1 MB (--memory allows more)" |
-    cmp -s - err || fail "$2: gave another message"
+    cmp -s - err || fail_with_stderr "$2: gave another message"
 }
 
 # This team needs more than 6 GB.
@@ -67,59 +67,55 @@ reserve P35: 60%, washer, key holder
 reserve P36: 90%, washer
 reserve P37: 75%, cook, rides with P2
 END
-run --memory 50 big.txt
+run_for_checksum --memory 50 big.txt
 expect_refusal 50 big.txt
-run big.txt
+run_for_checksum big.txt
 expect_refusal 2048 "big.txt, with no --memory"
 
 # A mistake comes first, even in a roster that takes more than the limit to read.
 { cat big.txt; echo "volunteer Zed: 50%, cok"; } > mistake.txt
 { seq 300000 | sed 's/.*/volunteer v&: 50%, cook/'; cat mistake.txt; } > long.txt
 for roster in mistake.txt long.txt; do
-  run --memory 50 "$roster"
-  [ "$code" = 1 ] && [ "$printed" = "$nothing" ] || fail "$roster: exited with $code, and not 1"
-  grep -q "'cok' isn't a role" err || fail "$roster: named another mistake"
+  run_for_checksum --memory 50 "$roster"
+  [ "$code" = 1 ] && [ "$printed" = "$nothing" ] ||
+    fail_with_stderr "$roster: exited with $code, and not 1"
+  grep -q "'cok' isn't a role" err || fail_with_stderr "$roster: named another mistake"
 done
 
 # So does a mistyped name after --confirmed.
 grep -v cok long.txt > valid.txt
-run --memory 50 --confirmed Zed valid.txt
-[ "$code" = 2 ] && [ "$printed" = "$nothing" ] || fail "Zed: exited with $code, and not 2"
+run_for_checksum --memory 50 --confirmed Zed valid.txt
+[ "$code" = 2 ] && [ "$printed" = "$nothing" ] ||
+  fail_with_stderr "Zed: exited with $code, and not 2"
 
 # Each team below needs between 100 and 500 MB. At every limit, it has to get the whole report that
 # it gets with all the memory that it wants, or else be refused.
 check_team() {
-  run --memory 1000000 "$1"
-  [ "$code" = 0 ] || fail "$1: exited with $code, with no real limit"
+  run_for_checksum --memory 1000000 "$1"
+  [ "$code" = 0 ] || fail_with_stderr "$1: exited with $code, with no real limit"
   whole=$printed
 
-  run --memory 50 "$1"
+  run_for_checksum --memory 50 "$1"
   expect_refusal 50 "$1"
   for limit in 75 110 160 240 360 800; do
-    run --memory "$limit" "$1"
+    run_for_checksum --memory "$limit" "$1"
     if [ "$code" != 0 ] && [ "$limit" != 800 ]; then
       expect_refusal "$limit" "$1"
     else
       [ "$code" = 0 ] && [ "$printed" = "$whole" ] && [ ! -s err ] ||
-        fail "$1: $limit MB changed the answer"
+        fail_with_stderr "$1: $limit MB changed the answer"
     fi
   done
 }
 
-# Writes people who can each do two neighboring roles, so that few turnouts are alike.
-neighbors() {
-  for i in $(seq 0 "$1"); do echo "role r$i: 1"; done
-  for i in $(seq "$1"); do echo "volunteer p$i: 50%, r$((i - 1)), r$i$2"; done
-}
-
 # The memory goes on the forecast.
-neighbors 17 "" > forecast.txt
+neighbors 17 50% > forecast.txt
 check_team forecast.txt
 
 # It goes on one reserve, after the chance without them is known. The last ten people have no
 # skills, but keep turnouts from being dropped for having too few people left.
 {
-  neighbors 17 ", rides with Zed"
+  neighbors 17 50% ", rides with Zed"
   seq 10 | sed 's/.*/volunteer q&: 100%, rides with p17/'
   echo "reserve Zed: 50%, r0"
 } > reserve.txt

@@ -1,29 +1,21 @@
 #!/bin/sh
-# Checks how long it takes to say that a target is out of reach. It compares processor times, so the
-# machine's speed and load don't matter.
-set -eu
-
-# Prints the milliseconds of processor time that a run takes. It takes a limit in seconds first.
-work_for() {
-  (ulimit -t "$1"; shift; "$PROGRAM" "$@" > out && times > spent) ||
-    { echo "$name: failed, or took more than $1 s" >&2; exit 1; }
-  awk -F '[ms ]' 'NR == 2 { print int(($1 * 60 + $2 + $4 * 60 + $5) * 1000) }' spent
-}
+# Checks how long it takes to say that a target is out of reach.
+. "$(dirname "$0")/helpers.sh"
 
 # Takes a name for the team in team.txt, and targets. Beyond the usual report, each may take five
 # times as long as a team in which every reserve is a volunteer, plus a second.
 check_team() {
-  name=$1
+  echo "checking $1"
   shift
-  sed 's/^reserve/volunteer/' team.txt > everyone.txt
+  all_as_volunteers team.txt > everyone.txt
   usual=$(work_for 60 team.txt)
   everyone=$(work_for 60 everyone.txt)
   allowed=$((usual + 5 * everyone + 1000))
   highest=$(awk '/^Chance of opening/ { print $4 ", exactly " $6 }' out)
   for target in "$@"; do
     work=$(work_for $((allowed / 1000 + 1)) --target "$target" team.txt)
-    grep -qxF "Out of reach. With every reserve invited: $highest" out
-    [ "$work" -le "$allowed" ] || { echo "$name, $target: $work ms, not $allowed"; exit 1; }
+    expect_line out "Out of reach. With every reserve invited: $highest"
+    [ "$work" -le "$allowed" ] || fail "$target: $work ms, not $allowed"
   done
 }
 
@@ -53,26 +45,11 @@ r1                      54.97%             54.97%
 r2                      54.97%             54.97%
 END
 
-# Writes a team in which everyone has up to three skills. It takes a seed, the volunteers, the
-# reserves, the roles, the places in each, and a formula for the chance of the person numbered p.
-draw_team() {
-  awk -v seed="$1" -v volunteers="$2" -v reserves="$3" -v roles="$4" -v need="$5" '
-    function below(n) { seed = (seed * 16807) % 2147483647; return seed % n }
-    BEGIN {
-      for (r = 0; r < roles; r++) print "role r" r ": " need
-      for (p = 0; p < volunteers + reserves; p++) {
-        printf "%s p%d: %d%%", (p < volunteers ? "volunteer" : "reserve"), p, ('"$6"')
-        for (s = 0; s < 3; s++) printf ", r%d", below(roles)
-        if (p > 0 && below(8) == 0) printf ", rides with p%d", below(p)
-        print ""
-      }
-    }'
-}
-
-# Tries a target that's only just too high, and then others with a role that nobody can fill.
+# Tries a target that's only just too high, and then others with a role that nobody can fill. It
+# takes draw_team's arguments as far as the chance.
 check_drawn() {
-  draw_team "$@" > team.txt
-  sed 's/^reserve/volunteer/' team.txt | "$PROGRAM" - > out
+  draw_team "$@" 8 anyone > team.txt
+  all_as_volunteers team.txt | "$PROGRAM" - > out
   near=$(awk -F '[ /]+' '/^Chance of opening/ { printf "%.10f%%", 100 * $6 / $7 + 1e-10 }' out)
   check_team "team $*" "$near"
   echo "role nurse: 1" >> team.txt

@@ -1,20 +1,15 @@
 #!/bin/sh
 # Runs the built program with --target on lists of reserves that are too long for the plain model.
-set -eu
+. "$(dirname "$0")/helpers.sh"
 
 # Takes a limit in seconds of processor time, a roster and options. It checks that the usual report
 # comes first, and leaves what follows its blank line in the file `added`.
-run() {
+run_target() {
   seconds=$1 roster=$2
   shift 2
-  (ulimit -t "$seconds"; exec "$PROGRAM" "$@" "$roster" > out) ||
-    { echo "$roster $*: failed, or took more than $seconds s"; exit 1; }
+  run_within "$seconds" "$@" "$roster"
   sed -n '/^Target: /,$p' out > added
   { "$PROGRAM" "$roster"; echo; cat added; } | diff - out
-}
-
-expect_line() {
-  grep -qxF -- "$1" added || { echo "expected '$1', but got: $(cat added)"; exit 1; }
 }
 
 cat > volunteers.txt <<'END'
@@ -83,7 +78,7 @@ reserve R29: 65%, driver, key holder
 reserve R30: 70%, first aider, server
 END
 
-run 10 meal.txt --target 90%
+run_target 10 meal.txt --target 90%
 diff - added <<'END'
 Target: 90.00%, exactly 9/10
 Invite 4 reserves: Mo, Ola, Raj, Uma
@@ -96,11 +91,11 @@ Mo, Ola, Raj, Uma  47.58%             93.23%  exactly 1193310381017541/128000000
 END
 
 # The slowest target takes every reserve, so every size is searched.
-run 10 meal.txt --target 99.333%
-expect_line 'Invite 10 reserves: Mo, Ned, Ola, Pat, Quin, Raj, Sue, Tom, Uma, Val'
+run_target 10 meal.txt --target 99.333%
+expect_line added 'Invite 10 reserves: Mo, Ned, Ola, Pat, Quin, Raj, Sue, Tom, Uma, Val'
 
 # A forecast with all 30 invited takes 650 MB, so this also shows that none is made.
-run 5 long-list.txt --target 75% --memory 50
+run_target 5 long-list.txt --target 75% --memory 50
 diff - added <<'END'
 Target: 75.00%, exactly 3/4
 Invite 2 reserves: R16, R18
@@ -110,14 +105,14 @@ R16         19.29%             64.93%  exactly 20778845624397/32000000000000
 R16, R18    34.73%             80.38%  exactly 257222703617601/320000000000000
 END
 
-run 60 long-list.txt --target 93% --memory 50
-expect_line 'Invite 4 reserves: R15, R16, R18, R25'
+run_target 60 long-list.txt --target 93% --memory 50
+expect_line added 'Invite 4 reserves: R15, R16, R18, R25'
 
 # Trying each of these 2^30 groups would never end. The chance is that of all 42 as volunteers.
-run 60 long-list.txt --target 100%
+run_target 60 long-list.txt --target 100%
 exactly=104851412031669972741472810982779216261741/104857600000000000000000000000000000000000
-expect_line "Out of reach. With every reserve invited: 99.99%, exactly $exactly"
-expect_line 'cook                    0.01%             99.99%'
+expect_line added "Out of reach. With every reserve invited: 99.99%, exactly $exactly"
+expect_line added 'cook                    0.01%             99.99%'
 
 # That forecast is under the memory limit, and so the usual report isn't printed either.
 code=0
@@ -131,8 +126,9 @@ grep -q '^covered: the team is too large to work out exactly in 50 MB' err
   echo "role cook: 1"
   seq 40 | sed 's/.*/reserve r&: 50%, cook/'
 } > coins.txt
-run 5 coins.txt --target 100%
-expect_line 'Out of reach. With every reserve invited: >99.99%, exactly 1099511627775/1099511627776'
+run_target 5 coins.txt --target 100%
+expect_line added \
+  'Out of reach. With every reserve invited: >99.99%, exactly 1099511627775/1099511627776'
 
 # The only helpful group is three who show no gain alone or in pairs, at the end of a long list.
 cat long-list.txt - > hidden.txt <<'END'
@@ -141,8 +137,8 @@ reserve Xi: 90%, nurse, rides with Yo
 reserve Yo: 90%, rides with Zu
 reserve Zu: 90%
 END
-run 60 hidden.txt --target 30% --memory 50
-expect_line 'Invite 3 reserves: Xi, Yo, Zu'
+run_target 60 hidden.txt --target 30% --memory 50
+expect_line added 'Invite 3 reserves: Xi, Yo, Zu'
 
 # Two people meet the target with nothing to spare, even if everyone else is invited too.
 {
@@ -151,8 +147,8 @@ expect_line 'Invite 3 reserves: Xi, Yo, Zu'
   echo "reserve Xi: 50%, nurse"
   echo "reserve Yo: 50%, nurse"
 } > exact.txt
-run 10 exact.txt --target 25% --memory 50
-expect_line 'Invite 2 reserves: Xi, Yo'
+run_target 10 exact.txt --target 25% --memory 50
+expect_line added 'Invite 2 reserves: Xi, Yo'
 
 # The same goes for four, whose search is long enough to fill the memory with bounds.
 {
@@ -162,8 +158,8 @@ expect_line 'Invite 2 reserves: Xi, Yo'
   echo "role nurse: 4"
   seq 4 | sed 's/.*/reserve N&: 50%, nurse/'
 } > four-nurses.txt
-run 30 four-nurses.txt --target 1/16 --memory 50
-expect_line 'Invite 4 reserves: N1, N2, N3, N4'
+run_target 30 four-nurses.txt --target 1/16 --memory 50
+expect_line added 'Invite 4 reserves: N1, N2, N3, N4'
 
 # Writes a pool of reserves. It takes their skills, and then each one's chance as a percentage.
 pool() {
@@ -174,7 +170,7 @@ pool() {
 
 { echo "role helper: 10"; seq 5 | sed 's/.*/volunteer V&: 80%, helper/'; } > regulars.txt
 pool helper $(seq 22 | sed 's/.*/80/') | cat regulars.txt - > helpers.txt
-run 10 helpers.txt --target 90%
+run_target 10 helpers.txt --target 90%
 diff - added <<'END'
 Target: 90.00%, exactly 9/10
 Invite 10 reserves: R1, R2, R3, R4, R5, R6, R7, R8, R9, R10
@@ -190,7 +186,7 @@ END
 
 chances='70 85 60 75 90 65 80 55'
 pool helper $chances $chances $chances 70 85 60 75 90 65 | cat regulars.txt - > varied.txt
-run 10 varied.txt --target 90%
+run_target 10 varied.txt --target 90%
 diff - added <<'END'
 Target: 90.00%, exactly 9/10
 Invite 9 reserves: R2, R5, R7, R10, R13, R18, R21, R26, R29
@@ -205,7 +201,7 @@ END
 
 chances='65 80 60 75 55 70 50'
 pool 'cook, server' $chances $chances $chances $chances 65 80 | cat volunteers.txt - > pool.txt
-run 10 pool.txt --target 94.6%
+run_target 10 pool.txt --target 94.6%
 diff - added <<'END'
 Target: 94.60%, exactly 473/500
 Invite 10 reserves: R2, R4, R6, R9, R11, R16, R18, R23, R25, R30
@@ -228,13 +224,13 @@ END
 check_pool() {
   chances=$(seq 30 | awk "{ n = \$0; print $3 }")
   pool "$2" $chances | cat "$1" - > drawn.txt
-  sed 's/^reserve/volunteer/' drawn.txt | "$PROGRAM" - > out
+  all_as_volunteers drawn.txt | "$PROGRAM" - > out
   target=$(tr -d '>' < out | awk '/^Chance of opening/ { print $4 - 0.01 "%" }')
-  run 10 drawn.txt --target "$target"
+  run_target 10 drawn.txt --target "$target"
   size=$(awk '/^Invite/ { print $2 }' added)
   likeliest=$(echo "$chances" | cat -n | sort -k2,2nr -k1,1n | head -n "$size" | sort -n |
     awk '{ printf "%sR%d", (NR > 1 ? ", " : ""), $1 }')
-  expect_line "Invite $size reserves: $likeliest"
+  expect_line added "Invite $size reserves: $likeliest"
 }
 
 # The chances are equal, rising, falling, rising twice over, scattered, or often tied at nothing.
