@@ -58,6 +58,7 @@ These are the ones that neither SPEC.md nor README.md gives.
 - Percentages are rounded to two places, with halves to even. Only a sure thing is shown as 0.00% or
   100.00%, and anything else that close as <0.01% or >99.99%.
 - A gain is in percentage points, and is over inviting nobody, even in a target's table.
+- If the only driver is also the only first aider, both skills are short.
 - A tie between shortages goes to whichever role the roster lists first.
 - A roster that has no reserves says `The roster lists no reserves.` in place of the suggestion and
   the ranking, whoever has confirmed.
@@ -68,8 +69,6 @@ These are the ones that neither SPEC.md nor README.md gives.
   place where they differ, the person listed earlier wins.
 - A target that's out of reach shows each shortage as a share of the closures that remain, and still
   exits with 0.
-- Beside a team like the 12 volunteers that README.md measures targets with, any target takes ten
-  seconds at most with a pool of up to 30 reserves.
 - Confirming a passenger doesn't invite a ride who is a reserve.
 - Confirming a name twice is the same as once. If several names are refused, the error gives the
   first.
