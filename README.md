@@ -79,7 +79,8 @@ can't be read, 3 if the output couldn't be written, and 4 if the team needs too 
 
 ### Reach a target
 `--target CHANCE` finds the fewest reserves to invite together for at least that chance of opening.
-It's written like a chance in the roster. Exact chances are compared, so 2/3 doesn't reach 66.67%.
+It's written like a chance in the roster, from 0% to 100%. Exact chances are compared, so 2/3
+doesn't reach 66.67%.
 
     tmp/covered --target 93% examples/saturday.txt
 
@@ -209,9 +210,8 @@ answer, and say nothing about time or memory.
 - **Confirming someone never lowers the chance of opening,** whoever else has confirmed or is
   invited. Everyone who is named becomes a volunteer at 100%, with the same skills and ride, and
   nobody else is changed. A name is refused just if it matches nobody or isn't UTF-8.
-- **Two steps of reading are right.** Sorting rides before their passengers keeps everyone once,
-  with their own chance, skills and ride. Nobody in an accepted roster has `rides with` in their
-  name.
+- **Nobody in an accepted roster has `rides with` in their name.** Sorting its rides before their
+  passengers keeps everyone once, with their own chance, skills and ride.
 - **An answer is a whole report and nothing else,** at any memory limit, and the command never gives
   up for memory once it has begun to print. The code that writes the report is given the team that
   was read, with your confirmations and your target.
